@@ -73,7 +73,7 @@ fn is_open(grid: Grid, loose: [Loose], edge: EdgeId) -> Bool {
 
 // The first empty place has a piece on its left, unless it begins a row, and then it has one above.
 fn first_open_edge(grid: Grid, loose: [Loose]) -> EdgeId? {
-  require not is_loose(loose, 0)
+  proved require not is_loose(loose, 0)
 
   empty = try loose.min_by(piece => piece.cell)
   if grid.column_of(empty.cell) > 0 { return EdgeId { cell: empty.cell - 1, side: :right } }
