@@ -91,6 +91,13 @@ pub fn Game.bird(self, cell: Cell) -> Bird {
   @puzzle.pieces[cell].bird
 }
 
+// The pieces on the board, in the order that they got there.
+pub fn Game.placed(self) -> List<Cell> {
+  var cells: List<Cell> = [0]
+  for join in @joins { cells.push(join.held.cell) }
+  cells
+}
+
 // Trying the same pair again is only listening, so it isn't counted.
 pub fn Game.tries(self) -> Int { @joins.size + @misses.size }
 
