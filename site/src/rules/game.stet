@@ -115,6 +115,9 @@ pub fn Game.pair(self) -> Pair? {
   Pair { open: @open, held: EdgeId { cell: piece.cell, side } }
 }
 
+// Whether the edges that face each other have been tried before.
+pub fn Game.has_missed(self) -> Bool { @misses.any(miss => miss == @pair()) }
+
 pub fn Game.pair_fits(self, pair: Pair) -> Bool {
   require pair.held.cell < @puzzle.pieces.size and pair.open.cell < @puzzle.pieces.size
 

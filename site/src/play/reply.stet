@@ -1,0 +1,125 @@
+// What each of the player's moves does to the game, and the words and sounds that answer it.
+import ../rules/game { Direction, Game, Pair }
+import ../rules/grid { Cell, EdgeId }
+import ../sound/score { Lane, Pace, Score, lead_in, press, rest, trace }
+import ../sound/tune
+import ./words
+
+pub type Move =
+  | hear_open
+  | hear_held
+  | hear_both
+  | turn(Direction)
+  | next_piece(Direction)
+  | pick_up(Cell)
+  | keep_or_put_back
+  | next_nearby
+  | next_open_edge(Direction)
+  | choose_open_edge(EdgeId)
+  | hint
+  | ask_where
+  | ask_board
+  | hear_tune
+
+// `lane` is the edge that the reply leaves under the player's finger, if it changes that.
+pub data Reply { words: Text = "", score: Score = [], lane: Lane? = none }
+
+pub fn make_move(edit game: Game, move: Move) {
+  // Only a try can put a piece on the board, or count against the player.
+  claim game.joins == old game.joins and game.misses == old game.misses
+  claim game.puzzle == old game.puzzle
+
+  match move {
+    :turn(direction) => game.turn(direction)
+    :next_piece(direction) => game.pick_up_next(direction)
+    :pick_up(cell) => game.pick_up(cell)
+    :keep_or_put_back => game.keep_or_put_back()
+    :next_nearby => game.pick_up_next_nearby()
+    :next_open_edge(direction) => game.choose_next_open_edge(direction)
+    :choose_open_edge(edge) => game.choose_open_edge(edge)
+    :hint => game.take_hint()
+    :hear_open | :hear_held | :hear_both | :ask_where | :ask_board | :hear_tune => {}
+  }
+}
+
+// `game` is as the move has left it.
+pub fn reply_to(move: Move, game: Game, pace: Pace) -> Reply {
+  match (move, game.pair()) {
+    (:ask_board, _) => Reply { words: words.board(game) }
+    (:hear_tune, _) => tune_so_far(game)
+    (:ask_where, _) | (_, none) => Reply { words: words.whereabouts(game) }
+    (:hear_open, some(pair)) => hearing(game, pair, :open, pace, "")
+    (:hear_held, some(pair)) => hearing(game, pair, :held, pace, "")
+    (:hear_both, some(pair)) => call_and_answer(game, pair, pace)
+    (:keep_or_put_back, _) => Reply { words: kept_or_put_back(game) }
+    (:next_nearby, _) if not game.loose.any(piece => piece.is_nearby) => Reply {
+      words: "Nothing is nearby. Press K to keep the piece in your hand.",
+    }
+    (:turn(_) | :next_piece(_) | :pick_up(_) | :next_nearby, some(pair)) => {
+      hearing(game, pair, :held, pace, "{words.in_hand(game)}.")
+    }
+    (:hint, some(pair)) => {
+      hearing(
+        game,
+        pair,
+        :held,
+        pace,
+        "{held_name(game, pair)} belongs here. Turn it until it answers.",
+      )
+    }
+    (:next_open_edge(_) | :choose_open_edge(_), some(pair)) => {
+      name = "{words.open_edge(game, pair.open)}, {words.place_beyond(game, pair.open)}."
+      hearing(game, pair, :open, pace, name)
+    }
+  }
+}
+
+// The steps of both edges are counted from the same end of the seam.
+pub fn steps_of(game: Game, pair: Pair, lane: Lane, pace: Pace) -> Score {
+  (held, open) = (game.puzzle.edge(pair.held), game.puzzle.edge(pair.open))
+  match lane {
+    :open => trace(open.reversed(), lane, pace)
+    :held => trace(held, lane, pace)
+    :together => press(held, open, pace)
+  }
+}
+
+fn hearing(game: Game, pair: Pair, lane: Lane, pace: Pace, name: Str) -> Reply {
+  var score: Score = [lead_in(pace)]
+  score.append(steps_of(game, pair, lane, pace))
+  Reply { words: name, score, lane }
+}
+
+fn call_and_answer(game: Game, pair: Pair, pace: Pace) -> Reply {
+  call = hearing(game, pair, :open, pace, "")
+  answer = hearing(game, pair, :held, pace, "")
+  Reply { score: call.score + [rest(pace.step_ms)] + answer.score, lane: :held }
+}
+
+fn held_name(game: Game, pair: Pair) -> Text { game.bird(pair.held.cell).title }
+
+fn kept_or_put_back(game: Game) -> Text {
+  piece = game.held() else return ""
+  name = game.bird(piece.cell).title
+  if piece.is_nearby { "{name} is kept nearby." } else { "{name} is back in the box." }
+}
+
+fn tune_so_far(game: Game) -> Reply {
+  if game.joins.is_empty() {
+    return Reply { words: "There's no tune yet. Each join adds a phrase." }
+  }
+
+  phrases = "{game.joins.size} of {game.grid().size() - 1} phrases."
+  Reply { words: phrases, score: tune.whole_tune(game) }
+}
+
+// What a try came to. `game` is as the try has left it.
+pub fn verdict(game: Game, pair: Pair) -> Reply {
+  if not game.joins.has(pair) {
+    return Reply { words: words.miss(game, pair), lane: :together }
+  }
+
+  newest = tune.phrases(game).last() else panic("a join added no phrase")
+  score = if game.is_complete() { tune.whole_tune(game) } else { newest.score() }
+  Reply { words: words.join(game, pair.held.cell), score, lane: :open }
+}

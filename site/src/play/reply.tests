@@ -1,0 +1,70 @@
+import ../rules/game { join_one }
+import ../rules/puzzle { small_puzzle }
+
+fn answer(edit game: Game, move: Move) -> Reply {
+  make_move(edit game, move)
+  reply_to(move, game, :steady)
+}
+
+fn try_together(edit game: Game) -> Reply {
+  pair = game.pair() else panic("the puzzle is complete")
+  game.try_together()
+  verdict(game, pair)
+}
+
+pub fn pitches(score: Score) -> List<Int> {
+  score.filter_map(beat => beat.notes.first().map(note => note.pitch))
+}
+
+test "the right edge's melody is the open edge's upside down" {
+  var game = Game(small_puzzle())
+  expect pitches(answer(edit game, :hear_open).score) == [69, 67, 69, 74, 79, 71]
+  expect answer(edit game, :pick_up(1)).words == "Robin, edge 1."
+  turned = answer(edit game, :turn(:forward))
+  expect turned.words == "Robin, edge 2."
+  expect pitches(turned.score) == [69, 71, 69, 64, 59, 67]
+  expect pitches(answer(edit game, :hear_both).score)
+    == [69, 67, 69, 74, 79, 71, 69, 71, 69, 64, 59, 67]
+}
+
+test "a miss says where the edges collide and gap, and is remembered" {
+  var game = Game(small_puzzle())
+  expect try_together(edit game).words
+    == "No fit. Collides at steps 3 and 4. Gaps at steps 1 and 5."
+  expect answer(edit game, :turn(:forward)).words == "Dove, edge 2."
+  expect answer(edit game, :turn(:back)).words == "Dove, edge 1, tried."
+}
+
+test "a join says where the piece lands and what's next, and plays its phrase" {
+  var game = Game(small_puzzle())
+  expect answer(edit game, :hint).words == "Robin belongs here. Turn it until it answers."
+  game.turn(:forward)
+  joined = try_together(edit game)
+  expect joined.words
+    == "Joined! Robin lands in row 1, column 2. It's olive brown, with an orange breast. 2 to go. "
+      + "Open edge: Below Wren. In hand: Dove, edge 1."
+  expect joined.score == tune.whole_tune(game)
+  expect answer(edit game, :next_open_edge(:forward)).words == "Below Robin, row 2, column 2."
+  expect answer(edit game, :ask_board).words.ends_with("Row 1: Wren, Robin. Row 2: empty, empty.")
+}
+
+test "the player can ask where they are" {
+  var game = Game(small_puzzle())
+  expect answer(edit game, :next_nearby).words.starts_with("Nothing is nearby.")
+  expect answer(edit game, :keep_or_put_back).words == "Dove is kept nearby."
+  game.take_hint()
+  game.keep_or_put_back()
+  expect answer(edit game, :ask_where).words
+    == "Open edge: Right of Wren. In hand: Robin, edge 1, nearby. Nearby: Dove and Robin. "
+      + "3 to go, after 0 tries and 1 hint."
+  expect answer(edit game, :keep_or_put_back).words == "Robin is back in the box."
+}
+
+test "every move is answered in words or in sound, at every stage" (moves: List<Move>) {
+  var game = Game(small_puzzle())
+  for _ in 0..each(0..=3) { join_one(edit game) }
+  for move in moves {
+    reply = answer(edit game, move)
+    expect not reply.words.is_empty() or not reply.score.is_empty()
+  }
+}
