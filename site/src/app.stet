@@ -1,18 +1,21 @@
-import ./rules/game { Game }
-import ./rules/maker
-import ./rules/recipe { Recipe }
+import ./play/keys
+import ./play/session
+import ./sound/speaker { BrowserSpeaker, Speaker }
 import ./views/board { Board }
 
-var game = Game(maker.make(Recipe { grid: :nine, difficulty: :gentle, number: 1 }))
+with Speaker = BrowserSpeaker {}
 
 view Page() {
-  <main class="flow dark">
+  <main class="flow dark" on.keydown={keys.press(event)}>
     <h1>"A Jigsaw for Listening"</h1>
+    <p class="message" role="status">
+      <span key={session.message.number}>{session.message.words}</span>
+    </p>
     <Board
-      game={@game}
+      game={session.game}
       is_lamp_lit={false}
       singer={none}
-      on.choose={@game.choose_open_edge(value)}
+      on.choose={session.make(:choose_open_edge(value))}
     />
   </main>
 }

@@ -1,7 +1,78 @@
-import test_tabs { css, open_tab }
+import test_tabs { css, open_tab, wait }
+import ./helpers { QuietSpeaker, heard, last_score, open_small_puzzle, press_keys, said }
+import ./sound/speaker { Speaker }
 
-test "the board starts with one piece and two open edges" with test_tabs {
-  tab = open_tab("/")
-  expect tab.count(css(".piece")) == 1 and tab.count(css(".place")) == 8
-  expect tab.count(css(".open-edge")) == 2
+with test_tabs, Speaker = QuietSpeaker {}
+
+test "F plays the open edge, and the arrows pick up, turn and play the pieces" {
+  tab = open_small_puzzle()
+  tab.press("f")
+  expect heard() == [69, 67, 69, 74, 79, 71]
+  tab.press("right")
+  expect said(tab) == "Lark, edge 1." and heard() == [69, 76, 59, 67, 79, 74]
+  press_keys(tab, "right up")
+  expect said(tab) == "Robin, edge 2." and heard() == [69, 71, 69, 64, 59, 67]
+}
+
+test "a try is heard first, and its verdict comes when it's over" {
+  tab = open_small_puzzle()
+  tab.press("t")
+  expect last_score().map(beat => beat.is_rough()) == [true, false, true, true, true]
+  wait(1400ms)
+  expect said(tab) == ""
+  wait(200ms)
+  expect said(tab) == "No fit. Collides at steps 3 and 4. Gaps at steps 1 and 5."
+}
+
+test "a fit is smooth, joins the piece and plays its phrase" {
+  tab = open_small_puzzle()
+  press_keys(tab, "left up t")
+  expect last_score().size == 5 and not last_score().any(beat => beat.is_rough())
+  expect tab.count(css(".piece")) == 1
+  wait(2s)
+  expect tab.count(css(".piece")) == 2
+    and said(tab).starts_with("Joined! Robin lands in row 1, column 2.")
+  expect last_score().size == 16
+}
+
+test "moving on during a miss still counts it, and says so" {
+  tab = open_small_puzzle()
+  press_keys(tab, "t up")
+  wait(5s)
+  expect said(tab) == "No fit. Dove, edge 2."
+  tab.press("w")
+  expect said(tab).ends_with("after 1 try.")
+}
+
+test "a key during a fit makes the join, and isn't passed on to the next piece" {
+  tab = open_small_puzzle()
+  press_keys(tab, "left up t {each("up", "t", "escape", "k")}")
+  wait(5s)
+  expect said(tab).starts_with("Joined! Robin")
+  tab.press("w")
+  expect said(tab).ends_with("In hand: Dove, edge 1. Nothing is nearby. 2 to go, after 1 try.")
+}
+
+test "a key that's held down acts once" {
+  tab = open_small_puzzle()
+  tab.key_down("up")
+  tab.key_repeat("up")
+  tab.key_up("up")
+  expect said(tab) == "Dove, edge 2."
+}
+
+test "Escape stops the sound" {
+  tab = open_small_puzzle()
+  press_keys(tab, "f escape")
+  expect last_score().is_empty()
+}
+
+test "a try is dropped if another tab moves the pieces in the middle of it" {
+  tab = open_small_puzzle()
+  other = open_tab("/")
+  tab.press("t")
+  other.press("right")
+  wait(5s)
+  tab.press("w")
+  expect said(tab).ends_with("In hand: Lark, edge 1. Nothing is nearby. 3 to go, after 0 tries.")
 }

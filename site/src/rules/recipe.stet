@@ -16,3 +16,5 @@ pub const last_number = 999
 pub type Number = Int where 1 <= it <= last_number, "Choose a number from 1 to 999."
 
 pub data Recipe is Json { grid: Grid, difficulty: Difficulty, number: Number }
+
+pub const first_recipe = Recipe { grid: :four, difficulty: :gentle, number: 1 }

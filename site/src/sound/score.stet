@@ -99,3 +99,5 @@ fn step_note(voice: Voice, height: Height, pan: Int, pace: Pace) -> Note {
 
 // The sound travels from left to right along an edge, but never so far that one ear loses it.
 fn pan_at(step: Int, steps: Int) -> Int { 60 * (2 * step + 1 - steps) / steps }
+
+pub fn length_of(score: Score) -> Duration { Duration.from_ms(score.sum(beat => beat.wait_ms)) }

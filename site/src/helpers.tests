@@ -1,0 +1,39 @@
+// What the page's tests share. They play the small puzzle of rules/puzzle.tests:
+//
+//     Wren  Robin     Wren starts on the board. Robin joins it by edge 2, and then Dove by edge 4,
+//     Dove  Lark      and then Lark by edge 4.
+import json
+import test_tabs { BrowserTab, css, open_blank_tab }
+import ./rules/game { Game }
+import ./rules/puzzle { small_puzzle }
+import ./sound/score { Score }
+import ./sound/speaker { Speaker }
+
+pub data QuietSpeaker {}
+
+pub QuietSpeaker is Speaker {
+  fn play(self, _score: Score) {}
+}
+
+pub fn open_small_puzzle() -> BrowserTab {
+  tab = open_blank_tab()
+  tab.store(:local, "game", json.encode(Game(small_puzzle())))
+  tab.visit("/")
+  tab
+}
+
+pub fn press_keys(tab: BrowserTab, keys: Str) {
+  for key in keys.words() { tab.press(key) }
+}
+
+pub fn said(tab: BrowserTab) -> Text { tab.texts(css(".message")).join(" ") }
+
+pub fn last_score() -> Score {
+  call = Speaker.play.calls.last() else panic("nothing was played")
+  call.args.score
+}
+
+// The pitch of each beat in the last thing that was played.
+pub fn heard() -> List<Int> {
+  last_score().filter_map(beat => beat.notes.first().map(note => note.pitch))
+}

@@ -1,0 +1,47 @@
+// The keyboard. F and J are the two keys that a finger can find by their own bumps.
+import widgets/shortcuts { Command }
+import ./reply { Move }
+import ./session
+
+pub type Order = move(Move) | try_together | hush
+
+pub const commands: List<Command<Order>> = [
+  Command { id: :move(:hear_open), label: "Hear the open edge", keys: "f" },
+  Command { id: :move(:hear_held), label: "Hear the piece in your hand", keys: "j" },
+  Command { id: :move(:hear_both), label: "Hear both, one after the other", keys: "b" },
+  Command { id: :try_together, label: "Try the two together", keys: "t" },
+  Command { id: :move(:turn(:forward)), label: "Turn to the next edge", keys: "up" },
+  Command { id: :move(:turn(:back)), label: "Turn to the previous edge", keys: "down" },
+  Command { id: :move(:next_piece(:forward)), label: "Pick up the next piece", keys: "right" },
+  Command { id: :move(:next_piece(:back)), label: "Pick up the previous piece", keys: "left" },
+  Command { id: :move(:keep_or_put_back), label: "Keep it nearby, or put it back", keys: "k" },
+  Command { id: :move(:next_nearby), label: "Pick up the next nearby piece", keys: "n" },
+  Command { id: :move(:next_open_edge(:forward)), label: "Go to the next open edge", keys: "e" },
+  Command {
+    id: :move(:next_open_edge(:back)),
+    label: "Go to the previous open edge",
+    keys: "shift+e",
+  },
+  Command { id: :move(:hint), label: "Take a hint", keys: "h" },
+  Command { id: :move(:ask_where), label: "Say where I am", keys: "w" },
+  Command { id: :move(:ask_board), label: "Describe the board", keys: "d" },
+  Command { id: :move(:hear_tune), label: "Play the music so far", keys: "m" },
+  Command { id: :hush, label: "Stop the sound", keys: "escape" },
+]
+
+var listener = shortcuts.Listener()
+
+pub fn press(key: KeyEvent) {
+  order = @listener.press(key, commands) else return
+
+  // A key that's held down would cut off its own sound.
+  if not key.repeat { obey(order) }
+}
+
+pub fn obey(order: Order) {
+  match order {
+    :move(move) => session.make(move)
+    :try_together => session.try_together()
+    :hush => session.hush()
+  }
+}

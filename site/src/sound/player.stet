@@ -1,0 +1,23 @@
+// Plays one score at a time, and keeps track of the part that's sounding.
+import ./score { Score, Spot }
+import ./speaker { Speaker }
+
+pub var sounding: Spot? = none
+
+pub action play(score: Score) {
+  restart if running
+
+  Speaker.play(score)
+
+  // Each wait is measured from the start, so late timers don't add up over a long tune.
+  var due = Clock.monotonic()
+  for beat in score {
+    @sounding = beat.spot
+    due = due + Duration.from_ms(beat.wait_ms)
+    await sleep(due - Clock.monotonic())
+  }
+
+  @sounding = none
+}
+
+pub fn hush() { play([]) }
