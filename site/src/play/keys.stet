@@ -1,14 +1,17 @@
 // The keyboard. F and J are the two keys that a finger can find by their own bumps.
 import widgets/shortcuts { Command }
+import ../rules/game { Direction }
 import ./reply { Move }
 import ./session
 
-pub type Order = move(Move) | try_together | hush
+pub type Order = move(Move) | touch(step: Int) | slide(Direction) | try_together | hush
 
 pub const commands: List<Command<Order>> = [
   Command { id: :move(:hear_open), label: "Hear the open edge", keys: "f" },
   Command { id: :move(:hear_held), label: "Hear the piece in your hand", keys: "j" },
   Command { id: :move(:hear_both), label: "Hear both, one after the other", keys: "b" },
+  Command { id: :slide(:forward), label: "Feel the next step of that edge", keys: "." },
+  Command { id: :slide(:back), label: "Feel the previous step", keys: "," },
   Command { id: :try_together, label: "Try the two together", keys: "t" },
   Command { id: :move(:turn(:forward)), label: "Turn to the next edge", keys: "up" },
   Command { id: :move(:turn(:back)), label: "Turn to the previous edge", keys: "down" },
@@ -32,15 +35,24 @@ pub const commands: List<Command<Order>> = [
 var listener = shortcuts.Listener()
 
 pub fn press(key: KeyEvent) {
-  order = @listener.press(key, commands) else return
+  order = step_under(key) else @listener.press(key, commands) else return
 
   // A key that's held down would cut off its own sound.
   if not key.repeat { obey(order) }
 }
 
+// The row of number keys stands for the edge, so a finger can run along it.
+fn step_under(key: KeyEvent) -> Order? {
+  if key.ctrl or key.alt or key.meta { return none }
+  number = try key.key.to_int()
+  if number == 0 { none } else { :touch(number - 1) }
+}
+
 pub fn obey(order: Order) {
   match order {
     :move(move) => session.make(move)
+    :touch(step) => session.touch_step(step)
+    :slide(direction) => session.slide_finger(direction)
     :try_together => session.try_together()
     :hush => session.hush()
   }

@@ -24,6 +24,11 @@ pub type Move =
 // `lane` is the edge that the reply leaves under the player's finger, if it changes that.
 pub data Reply { words: Text = "", score: Score = [], lane: Lane? = none }
 
+// A reply without words leaves the last message showing, so it needs no preface.
+pub fn Reply.after(take self, preface: Str) -> Reply {
+  if @words.is_empty() { self } else { Reply { ..self, words: preface + @words } }
+}
+
 pub fn make_move(edit game: Game, move: Move) {
   // Only a try can put a piece on the board, or count against the player.
   claim game.joins == old game.joins and game.misses == old game.misses
@@ -82,6 +87,22 @@ pub fn steps_of(game: Game, pair: Pair, lane: Lane, pace: Pace) -> Score {
     :held => trace(held, lane, pace)
     :together => press(held, open, pace)
   }
+}
+
+// A finger on one step. Edges that haven't been tried can't be felt together, so it's then on the
+// held one.
+pub fn touch(game: Game, wanted: Lane, step: Int, pace: Pace) -> Reply {
+  pair = game.pair() else return Reply { words: words.whereabouts(game) }
+  lane = if wanted == :together and not game.has_missed() { Lane.held } else { wanted }
+  steps = steps_of(game, pair, lane, pace)
+  beat = steps.get(step) else return Reply { words: "These edges have {steps.size} steps." }
+  detail = if lane == :together {
+    "Step {step + 1}, {words.contact(game.contacts(pair)[step])}."
+  } else {
+    ""
+  }
+
+  Reply { words: detail, score: [beat], lane }
 }
 
 fn hearing(game: Game, pair: Pair, lane: Lane, pace: Pace, name: Str) -> Reply {

@@ -1,11 +1,11 @@
 // The game that's being played. It's saved after every move, and is the same in every tab.
 import storage
-import ../rules/game { Game, Pair }
+import ../rules/game { Direction, Game, Pair }
 import ../rules/maker
 import ../rules/recipe { Recipe, first_recipe }
 import ../sound/player
-import ../sound/score { Pace, length_of }
-import ./reply { Move, Reply, make_move, reply_to, steps_of, verdict }
+import ../sound/score { Lane, Pace, length_of }
+import ./reply { Move, Reply, make_move, reply_to, steps_of, touch, verdict }
 
 live saved = storage.slot("game", Game(maker.make(first_recipe)))
 pub live game = @saved.value
@@ -21,13 +21,32 @@ pub var message = Message {}
 // screen reader doesn't talk over them and nobody sees it early.
 pub var pressed: Pair? = none
 
+// The edge that was heard last, and the step of it that was touched last.
+var lane = Lane.open
+var finger: Int? = none
+
 pub fn make(move: Move) {
   preface = cut_try_short() else return
   @saved.change(it => make_move(edit it, move))
-  reply = reply_to(move, @game, pace)
-  present(
-    if reply.words.is_empty() { reply } else { Reply { ..reply, words: preface + reply.words } }
-  )
+  present(reply_to(move, @game, pace).after(preface))
+}
+
+// Sounds one step. Without `on_lane`, that's a step of the edge that was heard last.
+pub fn touch_step(step: Int, on_lane: Lane? = none) {
+  preface = cut_try_short() else return
+  reply = touch(@game, on_lane else @lane, step, pace)
+  present(reply.after(preface))
+  if not reply.score.is_empty() { @finger = step }
+}
+
+pub fn slide_finger(direction: Direction) {
+  last_step = @game.puzzle.recipe.difficulty.steps - 1
+  touch_step(match (direction, @finger) {
+    (:forward, none) => 0
+    (:forward, some(step)) => min(step + 1, last_step)
+    (:back, none) => last_step
+    (:back, some(step)) => max(step - 1, 0)
+  })
 }
 
 pub fn try_together() {
@@ -76,6 +95,11 @@ fn cut_try_short() -> Text? {
 fn present(reply: Reply) {
   if not reply.words.is_empty() {
     @message = Message { words: reply.words, number: @message.number + 1 }
+  }
+
+  if reply.lane is some(lane) {
+    @lane = lane
+    @finger = none
   }
 
   player.play(reply.score)

@@ -1,6 +1,6 @@
 // What the page says. These sentences carry everything that it draws, and are kept short where a
 // melody is about to follow.
-import ../rules/edge { Overlap, misfit, overlaps }
+import ../rules/edge { Overlap, misfit }
 import ../rules/game { Game, Loose, Pair }
 import ../rules/grid { Cell, EdgeId, Side }
 
@@ -38,9 +38,9 @@ pub fn in_hand(game: Game) -> Text {
 }
 
 pub fn miss(game: Game, pair: Pair) -> Text {
-  (held, open) = (game.puzzle.edge(pair.held), game.puzzle.edge(pair.open))
-  contacts = overlaps(held, open)
-  var words = if misfit(held, open) <= held.size { "No fit, but close." } else { "No fit." }
+  contacts = game.contacts(pair)
+  is_close = misfit(game.puzzle.edge(pair.held), game.puzzle.edge(pair.open)) <= contacts.size
+  var words = if is_close { "No fit, but close." } else { "No fit." }
   if steps_where(contacts, overlap => overlap > 0) is some(steps) {
     words.add(" Collides at {steps}.")
   }
@@ -57,6 +57,11 @@ fn steps_where(contacts: [Overlap], is_wanted: fn(Overlap) -> Bool) -> Text? {
 
   if numbers.is_empty() { return none }
   "{if numbers.size == 1 { "step" } else { "steps" }} {listed(numbers)}"
+}
+
+pub fn contact(overlap: Overlap) -> Text {
+  if overlap == 0 { return "smooth" }
+  "{if overlap > 0 { "collision" } else { "gap" }} of {overlap.abs()}"
 }
 
 // Describes the join that has just put `cell` on the board.

@@ -2,7 +2,7 @@
 // from it by trying the piece in their hand against an open edge.
 import json { Json }
 import ./birds { Bird }
-import ./edge { fits }
+import ./edge { Overlap, fits, overlaps }
 import ./grid { Cell, EdgeId, Grid, Side }
 import ./puzzle { Puzzle }
 
@@ -122,6 +122,13 @@ pub fn Game.pair_fits(self, pair: Pair) -> Bool {
   require pair.held.cell < @puzzle.pieces.size and pair.open.cell < @puzzle.pieces.size
 
   fits(@puzzle.edge(pair.held), @puzzle.edge(pair.open))
+}
+
+// What happens at each step of the held edge when a pair is pressed together.
+pub fn Game.contacts(self, pair: Pair) -> List<Overlap> {
+  require pair.held.cell < @puzzle.pieces.size and pair.open.cell < @puzzle.pieces.size
+
+  overlaps(@puzzle.edge(pair.held), @puzzle.edge(pair.open))
 }
 
 // Joins the facing edges if they fit. It goes by their shapes, and never looks up the solution.
