@@ -1,24 +1,49 @@
 @import "stet/look";
 
-@palette { color: #ffc66b }
+@palette { color: #ffc66b; gray: cool }
 
 /* It's the hour before dawn. The open edge is always gold, and the piece in hand is always mint. */
 :root {
   --night: #12132b;
-  --panel: #1c1e3e;
-  --line: #383b68;
+  --panel: #1d1f40;
+  --line: #3b3e6e;
   --ink: #f4f1ff;
-  --soft-ink: #b6b6da;
+  --soft-ink: #bcbcdf;
   --open: #ffc66b;
   --held: #7fe0cf;
   --gap: #8fb8ff;
   --collision: #ff8a8a;
   --font-heading: "Iowan Old Style", "Palatino Linotype", Palatino, Georgia, serif;
+  --font-size: 1rem;
   --radius: 10px;
 }
 
-body {
+.page {
   min-height: 100dvh;
+  padding: 0 max(clamp(0.75rem, 3vw, 2rem), calc(50% - 39rem)) 1.5rem;
   color: var(--ink);
-  background: linear-gradient(var(--night) 45%, #2c2148) var(--night);
+  background: linear-gradient(var(--night) 45%, #2c2148);
+}
+
+.masthead { display: flex; flex-wrap: wrap; align-items: center; gap: 0.25rem 1rem; padding: 0.9rem 0; }
+.masthead h1 { margin: 0; font-size: 1.5rem; }
+
+button:not(.primary, .ghost, .plain) { border-color: rgb(255 255 255 / 0.22); background: rgb(255 255 255 / 0.07); }
+button:not(.primary, .plain):hover { background: rgb(255 255 255 / 0.15); }
+button.primary { border-color: var(--open); color: var(--night); background: var(--open); font-weight: 650; }
+button.primary:hover { background: #ffd591; }
+
+button .key kbd kbd { border: 0; color: inherit; background: rgb(0 0 0 / 0.28); box-shadow: none; }
+button.primary .key kbd kbd { background: rgb(0 0 0 / 0.13); }
+
+.panel { display: grid; gap: 0.6rem; padding: 0.9rem 1rem; border: 1px solid var(--line); border-radius: 1rem; background: var(--panel); }
+.panel > header { display: flex; flex-wrap: wrap; align-items: center; justify-content: space-between; gap: 0.25rem 0.75rem; }
+.panel h2 { margin: 0; font-size: 1.15rem; }
+.panel > header p { margin: 0; color: var(--soft-ink); font-size: 0.875rem; }
+
+/* A piece's bird is only a shadow until it's joined. */
+.unseen { filter: brightness(0) invert(1); opacity: 0.4; }
+
+@media (max-width: 36rem) {
+  button .key { display: none; }
 }

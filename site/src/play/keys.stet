@@ -57,3 +57,8 @@ pub fn obey(order: Order) {
     :hush => session.hush()
   }
 }
+
+pub fn key_for(order: Order) -> shortcuts.Keys {
+  command = commands.first_where(command => command.id == order) else panic("that has no key")
+  command.keys
+}

@@ -69,3 +69,7 @@ pub view BirdArt(bird: Bird) {
     <circle cx="11.3" cy="-34.5" r="1.4" fill="#14121a"/>
   </g>
 }
+
+pub view Portrait(bird: Bird) {
+  <svg viewBox="-36 -60 70 70" aria-hidden="true" style.display="block"><BirdArt bird={bird}/></svg>
+}

@@ -1,0 +1,69 @@
+import test_tabs { BrowserTab, css, wait }
+import ../helpers { QuietSpeaker, heard, open_small_puzzle, press_keys, said }
+import ../sound/speaker { Speaker }
+
+with test_tabs, Speaker = QuietSpeaker {}
+
+fn names(tab: BrowserTab) -> List<Text> { tab.texts(css(".name strong")) }
+
+fn marks(tab: BrowserTab) -> List<Int> {
+  [".mark.gap", ".mark.smooth", ".mark.collision"].map(kind => tab.count(css(kind)))
+}
+
+test "the buttons do what the keys do, and the bench names both edges" {
+  tab = open_small_puzzle()
+  expect names(tab) == ["Right of Wren", "Dove, edge 1"]
+  tab.click("Next edge")
+  tab.click("Turn")
+  expect names(tab) == ["Below Wren", "Dove, edge 2"]
+  tab.click("Listen to the open edge")
+  expect heard() == [69, 62, 74, 62, 67, 79]
+  tab.click("Hint")
+  tab.click("Try together")
+  wait(2s)
+  expect tab.texts(css(".progress")) == ["1 of 4 pieces · 1 try and 1 hint"]
+}
+
+test "each stud lights as its step sounds" {
+  tab = open_small_puzzle()
+  tab.press("j")
+  wait(750ms)
+  expect tab.texts(css(".held.sounding")) == ["2"] and tab.count(css(".sounding")) == 1
+  wait(2s)
+  expect tab.count(css(".sounding")) == 0
+}
+
+test "a try's marks appear as they're heard, and come back with that pair" {
+  tab = open_small_puzzle()
+  tab.press("t")
+  wait(750ms)
+  expect marks(tab) == [1, 1, 1]
+  wait(2s)
+  expect marks(tab) == [2, 1, 2]
+  tab.press("up")
+  expect marks(tab) == [0, 0, 0]
+  tab.press("down")
+  expect marks(tab) == [2, 1, 2] and said(tab) == "Dove, edge 1, tried."
+}
+
+test "the eye gets no clue: a straight edge and a shaped one are drawn alike" {
+  tab = open_small_puzzle()
+  shaped = tab.attribute(css(".cloth.held .slab"), "d")
+  press_keys(tab, "up")
+  expect heard() == [69, 69, 69, 69, 69, 69]
+  expect tab.attribute(css(".cloth.held .slab"), "d") == shaped
+}
+
+test "a pressed pointer sounds each step that it runs over, until it's let go" {
+  tab = open_small_puzzle()
+  strip = css("[data-lane=held]")
+  width = tab.bounding_box(strip).width
+  tab.point_at(strip, width * 0.25, 30.0)
+  tab.pointer_down()
+  expect heard() == [62]
+  tab.point_at(strip, width * 0.5, 30.0)
+  expect heard() == [79]
+  tab.pointer_up()
+  tab.point_at(strip, width * 0.75, 30.0)
+  expect heard() == [79]
+}
