@@ -4,6 +4,7 @@ import ../play/words
 import ./bench { Bench }
 import ./board { Board }
 import ./controls { KeyButton }
+import ./tray { Tray }
 
 pub view Workshop() {
   game = session.game
@@ -26,6 +27,7 @@ pub view Workshop() {
       <p class="message" role="status">
         <span key={session.message.number}>{session.message.words}</span>
       </p>
+      <Tray game={game}/>
     </div>
     <section class="panel" aria-labelledby="board-title">
       <header>
