@@ -3,7 +3,7 @@
 //     Wren  Robin     Wren starts on the board. Robin joins it by edge 2, and then Dove by edge 4,
 //     Dove  Lark      and then Lark by edge 4.
 import json
-import test_tabs { BrowserTab, css, open_blank_tab }
+import test_tabs { BrowserTab, css, open_blank_tab, wait }
 import ./rules/game { Game }
 import ./rules/puzzle { small_puzzle }
 import ./sound/score { Score }
@@ -36,4 +36,11 @@ pub fn last_score() -> Score {
 // The pitch of each beat in the last thing that was played.
 pub fn heard() -> List<Int> {
   last_score().filter_map(beat => beat.notes.first().map(note => note.pitch))
+}
+
+pub fn play_to_the_end(tab: BrowserTab) {
+  for keys in ["left up t", "down t", "down t"] {
+    press_keys(tab, keys)
+    wait(2s)
+  }
 }

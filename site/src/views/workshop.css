@@ -1,5 +1,6 @@
 .workshop { display: grid; grid-template-columns: minmax(0, 7fr) minmax(0, 4fr); gap: 1rem 1.5rem; align-items: start; }
-.work { display: grid; gap: 1rem; }
+.column { display: grid; gap: 1rem; }
+.complete { grid-template-columns: minmax(0, 5fr) minmax(0, 6fr); --board-height: calc(100dvh - 14rem); }
 
 .bench { border-radius: 1rem; outline-offset: 6px; }
 .bench:focus-visible { outline: 2px solid rgb(244 241 255 / 0.5); }

@@ -1,0 +1,54 @@
+import test_tabs { BrowserTab, css, wait }
+import ../helpers { QuietSpeaker, last_score, open_small_puzzle, play_to_the_end, press_keys, said }
+import ../sound/speaker { Speaker }
+
+with test_tabs, Speaker = QuietSpeaker {}
+
+fn melody() -> List<Int> {
+  last_score()
+    .flat_map(beat => beat.notes.filter(note => note.voice == :bell).map(note => note.pitch))
+}
+
+fn note_levels(tab: BrowserTab) -> List<Text> {
+  List.filled_by(5, step => {
+    tab.attribute(css(".staff svg:first-child .note:nth-of-type({step + 1})"), "cy") else ""
+  })
+}
+
+test "a join writes its phrase on the staff, and its bird sings it" {
+  tab = open_small_puzzle()
+  tab.press("m")
+  expect said(tab) == "There's no tune yet. Each join adds a phrase."
+    and tab.count(css(".note")) == 0
+  press_keys(tab, "left up t")
+  wait(1600ms)
+  expect note_levels(tab) == ["21", "26", "36", "46", "31"] and tab.count(css(".note")) == 5
+  expect tab.count(css(".singing")) == 1 and tab.count(css(".note.sounding")) == 1
+  expect (tab.attribute(css("g:has(> .singing)"), "transform") else "").starts_with("translate(150")
+  wait(5s)
+  expect tab.count(css(".singing")) == 0
+  tab.click("Play it so far")
+  expect said(tab) == "1 of 3 phrases." and melody() == [71, 69, 64, 59, 67, 76]
+}
+
+test "the last join plays the whole tune" {
+  tab = open_small_puzzle()
+  play_to_the_end(tab)
+  expect said(tab).ends_with("The puzzle is complete, in 3 tries.")
+  expect melody() == [71, 69, 64, 59, 67, 76, 76, 64, 76, 71, 59, 69, 79, 74, 59, 69, 76, 67]
+  expect tab.is_visible("You joined 4 pieces in 3 tries. Not one try missed.")
+  expect tab.is_focused(css(".finale h2")) and tab.count(css(".piece")) == 4
+  tab.click("Stop")
+  expect melody().is_empty()
+  tab.click("Play your tune")
+  expect melody().size == 18
+}
+
+test "a miss is counted at the end, and the keys do no harm there" {
+  tab = open_small_puzzle()
+  press_keys(tab, "t escape")
+  play_to_the_end(tab)
+  press_keys(tab, "t up right k n e h f j b 1 . ,")
+  wait(5s)
+  expect tab.is_visible("You joined 4 pieces in 4 tries. It can be done in 3.")
+}
