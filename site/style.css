@@ -30,6 +30,7 @@
 
 button:not(.primary, .ghost, .plain) { border-color: rgb(255 255 255 / 0.22); background: rgb(255 255 255 / 0.07); }
 button:not(.primary, .plain):hover { background: rgb(255 255 255 / 0.15); }
+button[aria-pressed="true"] { color: var(--open); }
 button.primary { border-color: var(--open); color: var(--night); background: var(--open); font-weight: 650; }
 button.primary:hover { background: #ffd591; }
 

@@ -26,6 +26,11 @@ pub const commands: List<Command<Order>> = [
     keys: "shift+e",
   },
   Command { id: :move(:hint), label: "Take a hint", keys: "h" },
+  Command {
+    id: :move(:switch_lamp),
+    label: "Light the lamp, to see and read the shapes",
+    keys: "l",
+  },
   Command { id: :move(:ask_where), label: "Say where I am", keys: "w" },
   Command { id: :move(:ask_board), label: "Describe the board", keys: "d" },
   Command { id: :move(:hear_tune), label: "Play the music so far", keys: "m" },

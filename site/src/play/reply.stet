@@ -1,4 +1,5 @@
 // What each of the player's moves does to the game, and the words and sounds that answer it.
+import ../rules/edge { Edge }
 import ../rules/game { Direction, Game, Pair }
 import ../rules/grid { Cell, EdgeId }
 import ../sound/score { Lane, Pace, Score, lead_in, press, rest, trace }
@@ -17,6 +18,7 @@ pub type Move =
   | next_open_edge(Direction)
   | choose_open_edge(EdgeId)
   | hint
+  | switch_lamp
   | ask_where
   | ask_board
   | hear_tune
@@ -43,6 +45,7 @@ pub fn make_move(edit game: Game, move: Move) {
     :next_open_edge(direction) => game.choose_next_open_edge(direction)
     :choose_open_edge(edge) => game.choose_open_edge(edge)
     :hint => game.take_hint()
+    :switch_lamp => game.switch_lamp()
     :hear_open | :hear_held | :hear_both | :ask_where | :ask_board | :hear_tune => {}
   }
 }
@@ -56,6 +59,7 @@ pub fn reply_to(move: Move, game: Game, pace: Pace) -> Reply {
     (:hear_open, some(pair)) => hearing(game, pair, :open, pace, "")
     (:hear_held, some(pair)) => hearing(game, pair, :held, pace, "")
     (:hear_both, some(pair)) => call_and_answer(game, pair, pace)
+    (:switch_lamp, some(pair)) => Reply { words: lamp_switched(game, pair) }
     (:keep_or_put_back, _) => Reply { words: kept_or_put_back(game) }
     (:next_nearby, _) if not game.loose.any(piece => piece.is_nearby) => Reply {
       words: "Nothing is nearby. Press K to keep the piece in your hand.",
@@ -79,14 +83,14 @@ pub fn reply_to(move: Move, game: Game, pace: Pace) -> Reply {
   }
 }
 
-// The steps of both edges are counted from the same end of the seam.
+// The steps of both edges are counted from the same end of the seam, so the open edge is reversed.
+pub fn heights_along(game: Game, pair: Pair, lane: Lane) -> Edge {
+  if lane == :open { game.puzzle.edge(pair.open).reversed() } else { game.puzzle.edge(pair.held) }
+}
+
 pub fn steps_of(game: Game, pair: Pair, lane: Lane, pace: Pace) -> Score {
-  (held, open) = (game.puzzle.edge(pair.held), game.puzzle.edge(pair.open))
-  match lane {
-    :open => trace(open.reversed(), lane, pace)
-    :held => trace(held, lane, pace)
-    :together => press(held, open, pace)
-  }
+  if lane != :together { return trace(heights_along(game, pair, lane), lane, pace) }
+  press(game.puzzle.edge(pair.held), game.puzzle.edge(pair.open), pace)
 }
 
 // A finger on one step. Edges that haven't been tried can't be felt together, so it's then on the
@@ -108,13 +112,27 @@ pub fn touch(game: Game, wanted: Lane, step: Int, pace: Pace) -> Reply {
 fn hearing(game: Game, pair: Pair, lane: Lane, pace: Pace, name: Str) -> Reply {
   var score: Score = [lead_in(pace)]
   score.append(steps_of(game, pair, lane, pace))
-  Reply { words: name, score, lane }
+  shape = if game.lamp == :lit { words.shape(heights_along(game, pair, lane)) } else { "" }
+  Reply { words: "{name} {shape}".trim(), score, lane }
 }
 
 fn call_and_answer(game: Game, pair: Pair, pace: Pace) -> Reply {
   call = hearing(game, pair, :open, pace, "")
   answer = hearing(game, pair, :held, pace, "")
-  Reply { score: call.score + [rest(pace.step_ms)] + answer.score, lane: :held }
+  Reply {
+    words: if game.lamp == :lit { both_shapes(game, pair) } else { "" },
+    score: call.score + [rest(pace.step_ms)] + answer.score,
+    lane: :held,
+  }
+}
+
+fn lamp_switched(game: Game, pair: Pair) -> Text {
+  if game.lamp == :lit { "The lamp is lit. {both_shapes(game, pair)}" } else { "The lamp is out." }
+}
+
+fn both_shapes(game: Game, pair: Pair) -> Text {
+  (open, held) = (heights_along(game, pair, :open), heights_along(game, pair, :held))
+  "Open edge: {words.shape(open)} In hand: {words.shape(held)}"
 }
 
 fn held_name(game: Game, pair: Pair) -> Text { game.bird(pair.held.cell).title }

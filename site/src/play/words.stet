@@ -1,6 +1,6 @@
 // What the page says. These sentences carry everything that it draws, and are kept short where a
 // melody is about to follow.
-import ../rules/edge { Overlap, misfit }
+import ../rules/edge { Height, Overlap, misfit }
 import ../rules/game { Game, Loose, Pair }
 import ../rules/grid { Cell, EdgeId, Side }
 
@@ -36,6 +36,13 @@ pub fn in_hand(game: Game) -> Text {
   if game.has_missed() { words.add(", tried") }
   words
 }
+
+// This has a true minus sign, since a screen reader may pass over a hyphen.
+pub fn height(height: Height) -> Text {
+  if height < 0 { "−{-height}" } else { "{height}" }
+}
+
+pub fn shape(heights: [Height]) -> Text { "Heights {heights.map(height).join(", ")}." }
 
 pub fn miss(game: Game, pair: Pair) -> Text {
   contacts = game.contacts(pair)
@@ -79,7 +86,7 @@ pub fn facing(game: Game, pair: Pair) -> Text {
 pub fn tally(game: Game) -> Text {
   var parts: List<Text> = [game.tries().with_noun("try", "tries")]
   if not game.hinted.is_empty() { parts.push(game.hinted.size.with_noun("hint", "hints")) }
-  listed(parts)
+  if game.lamp == :never_lit { listed(parts) } else { "{listed(parts)}, with the lamp" }
 }
 
 pub fn whereabouts(game: Game) -> Text {

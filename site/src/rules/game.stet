@@ -18,6 +18,11 @@ pub data Pair is Json { open: EdgeId, held: EdgeId }
 
 pub type Direction = forward | back
 
+// The lamp shows the edges' shapes. A game remembers that it was lit, so that scores compare
+// fairly.
+pub type Lamp = never_lit | lit | put_out
+pub Lamp is Json
+
 pub type Game {
   pub readonly puzzle: Puzzle,
   pub readonly loose: List<Loose>,
@@ -28,6 +33,7 @@ pub type Game {
   pub readonly joins: List<Pair> = [],
   pub readonly misses: List<Pair> = [],
   pub readonly hinted: List<Cell> = [],
+  pub readonly lamp: Lamp = :never_lit,
 }
   // No piece is lost or doubled: each is the first one, or loose, or was placed by one join.
   claim 1 + @loose.size + @joins.size == @puzzle.pieces.size
@@ -202,6 +208,11 @@ pub fn Game.take_hint(edit self) {
   partner = @grid().partner(@open) else panic("an open edge has no partner")
   @pick_up(partner.cell)
   if not @hinted.has(partner.cell) { @hinted.push(partner.cell) }
+}
+
+pub fn Game.switch_lamp(edit self) {
+  if @is_complete() { return }
+  @lamp = if @lamp == :lit { :put_out } else { :lit }
 }
 
 // The next of `count` positions round a circle.

@@ -1,9 +1,12 @@
 // The bench, where the open edge and the piece in hand face each other.
 import icons { Icon }
+import ../play/reply { heights_along }
 import ../play/session
 import ../play/words
+import ../rules/edge { Edge }
 import ../rules/game { Game, Loose, Pair }
 import ../sound/player
+import ../sound/score { Lane }
 import ./bird_art { Portrait }
 import ./controls { KeyButton }
 import ./strip { Seam, Strip }
@@ -19,7 +22,7 @@ pub view Bench(game: Game, pair: Pair, piece: Loose) {
   <div class="pair" class.pressed={@is_pressed}>
     <div class="upper">
       <OpenEdge game={game} pair={pair}/>
-      <Strip lane={:open} steps={@steps}/>
+      <Strip lane={:open} steps={@steps} shape={lit_shape(game, pair, :open)}/>
     </div>
     <div class="seam">
       if @steps_heard > 0 {
@@ -27,7 +30,7 @@ pub view Bench(game: Game, pair: Pair, piece: Loose) {
       }
     </div>
     <div class="lower">
-      <Strip lane={:held} steps={@steps}/>
+      <Strip lane={:held} steps={@steps} shape={lit_shape(game, pair, :held)}/>
       <Hand game={game} piece={piece}/>
     </div>
   </div>
@@ -37,7 +40,14 @@ pub view Bench(game: Game, pair: Pair, piece: Loose) {
       "Try together"
     </KeyButton>
     <KeyButton order={:move(:hint)} aria-label="Hint">"Hint"</KeyButton>
+    <KeyButton order={:move(:switch_lamp)} aria-label="Lamp" aria-pressed={game.lamp == :lit}>
+      <Icon name={icons.lamp_desk}/>"Lamp"
+    </KeyButton>
   </div>
+}
+
+fn lit_shape(game: Game, pair: Pair, lane: Lane) -> Edge? {
+  if game.lamp == :lit { heights_along(game, pair, lane) } else { none }
 }
 
 view OpenEdge(game: Game, pair: Pair) {

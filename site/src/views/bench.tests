@@ -1,6 +1,7 @@
 import test_tabs { BrowserTab, css, wait }
 import ../helpers { QuietSpeaker, heard, open_small_puzzle, press_keys, said }
 import ../sound/speaker { Speaker }
+import ./outline { curve_ends }
 
 with test_tabs, Speaker = QuietSpeaker {}
 
@@ -66,4 +67,21 @@ test "a pressed pointer sounds each step that it runs over, until it's let go" {
   tab.pointer_up()
   tab.point_at(strip, width * 0.75, 30.0)
   expect heard() == [79]
+}
+
+test "the lamp gives the same heights to the eye and in words, and the score remembers it" {
+  tab = open_small_puzzle()
+  tab.click("Lamp")
+  expect said(tab)
+    == "The lamp is lit. Open edge: Heights −1, 0, 2, 4, 1. In hand: Heights −3, 0, 4, −2, −4."
+  expect tab.texts(css(".stud.open")) == ["−1", "0", "2", "4", "1"]
+  press_keys(tab, "left up")
+  expect said(tab) == "Robin, edge 2. Heights 1, 0, −2, −4, −1."
+  expect tab.texts(css(".stud.held")) == ["1", "0", "−2", "−4", "−1"]
+  levels =
+    curve_ends(tab.attribute(css(".held .rim"), "d") else "").map(end => end.words().list()[1])
+  expect levels == ["8.0", "14.0", "26.0", "38.0", "20.0", "14.0"]
+  press_keys(tab, "l up")
+  expect said(tab) == "Robin, edge 3." and tab.count(css(".rim")) == 0
+  expect tab.texts(css(".progress")) == ["1 of 4 pieces · 0 tries, with the lamp"]
 }

@@ -4,7 +4,7 @@ import ../rules/grid { Cell, EdgeId }
 import ./outline { cell_size, piece_outline, ribbon_along, top_left }
 import ./picture { Picture, height_of, width_of }
 
-pub view Board(game: Game, is_lamp_lit: Bool, singer: Cell?, on.choose: EdgeId) {
+pub view Board(game: Game, singer: Cell?, on.choose: EdgeId) {
   live grid = game.grid()
   live placed = game.placed()
 
@@ -15,7 +15,7 @@ pub view Board(game: Game, is_lamp_lit: Bool, singer: Cell?, on.choose: EdgeId) 
     aria-label="The board, with {@placed.size} of {@grid.size()} pieces in place"
   >
     <clipPath id="placed-pieces">
-      for cell in @placed { <path d={piece_outline(game, cell, is_lamp_lit)}/> }
+      for cell in @placed { <path d={piece_outline(game, cell)}/> }
     </clipPath>
     for piece in game.loose {
       corner = top_left(@grid, piece.cell)
@@ -30,14 +30,14 @@ pub view Board(game: Game, is_lamp_lit: Bool, singer: Cell?, on.choose: EdgeId) 
     }
     <g clip-path="url(#placed-pieces)"><Picture puzzle={game.puzzle} singer={singer}/></g>
     for cell in @placed {
-      <path class="piece" d={piece_outline(game, cell, is_lamp_lit)}/>
+      <path class="piece" d={piece_outline(game, cell)}/>
     }
     for edge in game.open_edges() key (edge.cell, edge.side.name) {
       <g
         role="presentation"
         class="open-edge"
         class.chosen={game.pair()?.open == edge}
-        class.lit={is_lamp_lit}
+        class.lit={game.lamp == :lit}
         on.click={on.choose(edge)}
       >
         <path class="ribbon" d={ribbon_along(@grid, edge)}/>

@@ -74,15 +74,14 @@ pub fn ribbon_along(grid: Grid, edge: EdgeId) -> Text {
   "M {beside(from, to, 0.15, 0.0).svg()} L {beside(from, to, 0.85, 0.0).svg()}"
 }
 
-// A placed piece. Its open edges are drawn straight unless `shows_open_edges`, to keep their
-// secret.
-pub fn piece_outline(game: Game, cell: Cell, shows_open_edges: Bool) -> Text {
+// A placed piece. Unless the lamp is lit, its open edges are drawn straight, to keep their secret.
+pub fn piece_outline(game: Game, cell: Cell) -> Text {
   open_edges = game.open_edges()
   var path = "M {top_left(game.grid(), cell).svg()}"
   for side in Side.all {
     edge = EdgeId { cell, side }
     (from, to) = ends_of(game.grid(), edge)
-    if shows_open_edges or not open_edges.has(edge) {
+    if game.lamp == :lit or not open_edges.has(edge) {
       path.add(" {profile(game.puzzle.edge(edge), from, to, board_rise)}")
     } else {
       path.add(" L {to.svg()}")

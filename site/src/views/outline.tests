@@ -25,13 +25,12 @@ test "an edge and its answer are the same line, drawn from opposite ends" {
   expect down[..3] == up[..3].reversed()
 }
 
-test "an edge's shape is drawn once it's joined, and not before" {
+test "an edge's shape is drawn once it's joined or the lamp is lit, and not before" {
   var game = Game(small_puzzle())
   first_bump = "103.0 24.7"
-  expect not curve_ends(piece_outline(game, 0, false)).has(first_bump)
-  expect curve_ends(piece_outline(game, 0, true)).has(first_bump)
-  join_one(edit game)
-  expect curve_ends(piece_outline(game, 0, false)).has(first_bump)
+  expect not curve_ends(piece_outline(game, 0)).has(first_bump)
+  if each(true, false) { join_one(edit game) } else { game.switch_lamp() }
+  expect curve_ends(piece_outline(game, 0)).has(first_bump)
 }
 
 test "each step is the nearest to its own position, and the corners go to the end steps" {

@@ -4,9 +4,10 @@
 .open { --thread: var(--open); --ribbon: #6e3f62; --stud-top: 42%; }
 .held { --thread: var(--held); --ribbon: #1c6168; --stud-top: 58%; }
 
-.cloth { display: block; width: 100%; height: calc(100% + 1px); }
+.cloth { display: block; width: 100%; height: calc(100% + 1px); overflow: visible; }
 .cloth.open { scale: 1 -1; margin-top: -1px; }
 .slab { fill: var(--slab); }
+.rim { fill: none; stroke: var(--thread); stroke-width: 2; vector-effect: non-scaling-stroke; }
 .ribbon { fill: var(--ribbon); }
 .hem { fill: none; stroke: var(--thread); stroke-dasharray: 5 6; opacity: 0.55; vector-effect: non-scaling-stroke; }
 
@@ -24,6 +25,9 @@
   background: var(--night);
   transition: scale 250ms, background 250ms, box-shadow 250ms, color 250ms;
 }
+
+.lit.open { --stud-top: 20%; }
+.lit.held { --stud-top: 80%; }
 
 .stud.sounding {
   scale: 1.25;

@@ -1,33 +1,49 @@
-// One edge on the bench. A ribbon hides its shape, and has a stud for each step.
+// One edge on the bench. It has a stud for each step, and a ribbon hides its shape unless the lamp
+// is lit.
 import ../play/session
-import ../rules/edge { Overlap }
+import ../play/words
+import ../rules/edge { Edge, Overlap }
 import ../sound/player
 import ../sound/score { Lane }
-import ./outline { nearest_step, step_position }
+import ./outline { Point, nearest_step, profile, step_position }
 
 const width = 640.0
 const height = 72.0
 
+// This is how far down the strip a level edge lies, and how far a bump stands out for each unit.
+const level = 14.0
+const rise = 6.0
+
 // The strip is drawn with its piece below it. For the open edge, the style sheet flips that over.
-pub view Strip(lane: Lane, steps: Int) {
+// It's given the edge's `shape` only while the lamp is lit.
+pub view Strip(lane: Lane, steps: Int, shape: Edge?) {
   <Fingerboard lane={lane} steps={steps}>
     <svg class="cloth {lane.name}" viewBox="0 0 {width} {height}" preserveAspectRatio="none">
-      <path class="slab" d="M 0 14 H {width} V {height} H 0 Z"/>
-      <rect class="ribbon" x="56" y="14" width={width - 112.0} height="54" rx="6"/>
-      <rect class="hem" x="62" y="19" width={width - 124.0} height="44" rx="4"/>
+      if shape is some(heights) {
+        line = profile(heights, Point { x: 0.0, y: level }, Point { x: width, y: level }, rise)
+        <path class="slab" d="M 0 {level} {line} V {height} H 0 Z"/>
+        <path class="rim" d="M 0 {level} {line}"/>
+      } else {
+        <path class="slab" d="M 0 {level} H {width} V {height} H 0 Z"/>
+        <rect class="ribbon" x="56" y={level} width={width - 112.0} height="54" rx="6"/>
+        <rect class="hem" x="62" y={level + 5.0} width={width - 124.0} height="44" rx="4"/>
+      }
     </svg>
     for step in 0..steps {
       <span
         class="stud {lane.name}"
-        class.sounding={
-          player.sounding == :step(lane, step) or player.sounding == :step(:together, step)
-        }
+        class.lit={shape is not none}
+        class.sounding={is_sounding(lane, step)}
         style.left="{step_position(step, steps) * 100.0}%"
       >
-        "{step + 1}"
+        if shape is some(heights) { {words.height(heights[step])} } else { "{step + 1}" }
       </span>
     }
   </Fingerboard>
+}
+
+fn is_sounding(lane: Lane, step: Int) -> Bool {
+  player.sounding == :step(lane, step) or player.sounding == :step(:together, step)
 }
 
 // Marks the gaps and collisions between two edges. While they're first pressed together, each mark

@@ -55,12 +55,7 @@ view BoardPanel(game: Game) {
         "{game.placed().size} of {game.grid().size()} pieces · {words.tally(game)}"
       </p>
     </header>
-    <Board
-      game={game}
-      is_lamp_lit={false}
-      singer={@singer}
-      on.choose={session.make(:choose_open_edge(value))}
-    />
+    <Board game={game} singer={@singer} on.choose={session.make(:choose_open_edge(value))}/>
     <div class="asks">
       <KeyButton order={:move(:ask_board)} class="ghost small" aria-label="Describe the board">
         "Describe the board"
