@@ -26,6 +26,8 @@
 }
 
 .masthead { display: flex; flex-wrap: wrap; align-items: center; gap: 0.25rem 1rem; padding: 0.9rem 0; }
+.masthead p { margin: 0; color: var(--soft-ink); }
+.masthead nav { display: flex; flex-wrap: wrap; margin-inline-start: auto; }
 .masthead h1 { margin: 0; font-size: 1.5rem; }
 
 button:not(.primary, .ghost, .plain) { border-color: rgb(255 255 255 / 0.22); background: rgb(255 255 255 / 0.07); }
@@ -48,3 +50,6 @@ button.primary .key kbd kbd { background: rgb(0 0 0 / 0.13); }
 @media (max-width: 36rem) {
   button .key { display: none; }
 }
+
+fieldset { min-width: 0; margin: 0; padding: 0; border: 0; }
+.choices { display: flex; flex-wrap: wrap; gap: 0.35rem; }

@@ -1,12 +1,38 @@
+import site
+import widgets/dialog
 import ./play/keys
+import ./play/session
+import ./play/visit
 import ./sound/speaker { BrowserSpeaker, Speaker }
+import ./views/home { Home }
 import ./views/workshop { Workshop }
+
+const config = site.Config { base: "./" }
 
 with Speaker = BrowserSpeaker {}
 
 view Page() {
-  <div class="page dark" on.keydown={keys.press(event)}>
-    <header class="masthead"><h1>"A Jigsaw for Listening"</h1></header>
-    <main><Workshop/></main>
+  <div class="page dark" on.keydown={if visit.screen == :workshop { keys.press(event) }}>
+    <Masthead/>
+    <main>
+      match visit.screen {
+        :home => <Home/>
+        :workshop => <Workshop/>
+      }
+    </main>
+    <dialog.ConfirmDialog/>
   </div>
+}
+
+view Masthead() {
+  <header class="masthead">
+    <h1>"A Jigsaw for Listening"</h1>
+    if visit.screen == :workshop { <p>{session.game.puzzle.recipe.title()}</p> }
+    <nav>
+      if visit.screen == :workshop {
+        <button type="button" class="ghost" on.click={visit.go_home()}>"New puzzle"</button>
+        <button type="button" class="ghost" on.click={visit.share()}>"Share"</button>
+      }
+    </nav>
+  </header>
 }

@@ -19,7 +19,7 @@ test "a try is heard first, and its verdict comes when it's over" {
   tab.press("t")
   expect last_score().map(beat => beat.is_rough()) == [true, false, true, true, true]
   wait(1400ms)
-  expect said(tab) == ""
+  expect said(tab).starts_with("Open edge: Right of Wren. In hand: Dove, edge 1. Hear them")
   wait(200ms)
   expect said(tab) == "No fit. Collides at steps 3 and 4. Gaps at steps 1 and 5."
 }

@@ -6,16 +6,18 @@ import ../rules/recipe { Recipe, first_recipe }
 import ../sound/player
 import ../sound/score { Lane, Pace, length_of }
 import ./reply { Move, Reply, make_move, reply_to, steps_of, touch, verdict }
+import ./words
 
-live saved = storage.slot("game", Game(maker.make(first_recipe)))
+live saved = storage.slot("game", Game(maker.make(first_recipe)), on.outside_change: greet())
 pub live game = @saved.value
+pub live has_game = @saved.found is not none
 
 const pace = Pace.steady
 
 // `number` tells a message from an earlier one with the same words, which has to be read out again.
 pub data Message { words: Text = "", number: Int = 0 }
 
-pub var message = Message {}
+pub var message = Message { words: words.greeting(@game) }
 
 // The edges that are being pressed together. The verdict waits until they've been heard, so that a
 // screen reader doesn't talk over them and nobody sees it early.
@@ -24,6 +26,13 @@ pub var pressed: Pair? = none
 // The edge that was heard last, and the step of it that was touched last.
 var lane = Lane.open
 var finger: Int? = none
+
+pub fn start(recipe: Recipe) {
+  @saved.set(Game(maker.make(recipe)))
+  greet()
+}
+
+fn greet() { present(Reply { words: words.greeting(@game), lane: :open }) }
 
 pub fn make(move: Move) {
   preface = cut_try_short() else return
@@ -58,8 +67,19 @@ pub fn try_together() {
   finish_try_after(length_of(score))
 }
 
+// The first Escape during a try gets its verdict.
 pub fn hush() {
   if @pressed is none { player.hush() } else { finish_try() }
+}
+
+// Leaves nothing playing or pending, for when the player turns to something else.
+pub fn step_away() {
+  finish_try()
+  player.hush()
+}
+
+pub fn announce(sentence: Str) {
+  @message = Message { words: sentence, number: @message.number + 1 }
 }
 
 action finish_try_after(time: Duration) {
@@ -93,10 +113,7 @@ fn cut_try_short() -> Text? {
 }
 
 fn present(reply: Reply) {
-  if not reply.words.is_empty() {
-    @message = Message { words: reply.words, number: @message.number + 1 }
-  }
-
+  if not reply.words.is_empty() { announce(reply.words) }
   if reply.lane is some(lane) {
     @lane = lane
     @finger = none

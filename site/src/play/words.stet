@@ -79,7 +79,13 @@ pub fn join(game: Game, cell: Cell) -> Text {
   "{joined} {game.loose.size} to go. {facing(game, next)}"
 }
 
-pub fn facing(game: Game, pair: Pair) -> Text {
+pub fn greeting(game: Game) -> Text {
+  pair = game.pair() else return "The puzzle is complete. Press M to hear its tune."
+  "{facing(game, pair)} Hear them with F and J. Change pieces with Left and Right, and turn with Up. "
+    + "When one is the other upside down, press T."
+}
+
+fn facing(game: Game, pair: Pair) -> Text {
   "Open edge: {open_edge(game, pair.open)}. In hand: {in_hand(game)}."
 }
 

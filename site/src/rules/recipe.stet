@@ -18,3 +18,24 @@ pub type Number = Int where 1 <= it <= last_number, "Choose a number from 1 to 9
 pub data Recipe is Json { grid: Grid, difficulty: Difficulty, number: Number }
 
 pub const first_recipe = Recipe { grid: :four, difficulty: :gentle, number: 1 }
+
+pub fn Recipe.title(self) -> Text { "{@difficulty.title} no. {@number}, {@grid.size()} pieces" }
+
+// A recipe as it's written in a link, such as "nine-keen-42".
+pub fn Recipe.code(self) -> Text { "{@grid.name}-{@difficulty.name}-{@number}" }
+
+pub fn Recipe.from_code(code: Str) -> Recipe? {
+  [grid, difficulty, number] = code.split('-').list() else return none
+  Recipe {
+    grid: try Grid.from_name(grid),
+    difficulty: try Difficulty.from_name(difficulty),
+    number: try Number.of(try number.to_int()),
+  }
+}
+
+test "a recipe reads back from its code" (recipe: Recipe) {
+  expect Recipe.from_code(recipe.code()) == recipe
+}
+
+expect Recipe.from_code(each("", "nine-keen", "ten-keen-1", "nine-keen-0", "nine-keen-1000"))
+  is none

@@ -8,3 +8,11 @@ pub view KeyButton(order: Order, children: view(), ...button) {
     <span class="key" aria-hidden="true"><KeyCaps keys={keys.key_for(order)}/></span>
   </button>
 }
+
+// A radio button that's drawn as one of a row of buttons.
+pub view Choice(group: Literal, is_chosen: Bool, children: view(), on.choose) {
+  <label class="choice">
+    <input type="radio" name={group} checked={is_chosen} on.change={on.choose()}/>
+    <span>children()</span>
+  </label>
+}

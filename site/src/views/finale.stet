@@ -1,5 +1,6 @@
 // Takes the bench's place when the last piece is in.
 import icons { Icon }
+import ../play/visit
 import ../play/words
 import ../rules/game { Game }
 import ./controls { KeyButton }
@@ -18,6 +19,7 @@ pub view Finale(game: Game) {
         <Icon name={icons.music}/>"Play your tune"
       </KeyButton>
       <KeyButton order={:hush} aria-label="Stop">"Stop"</KeyButton>
+      <button type="button" on.click={visit.go_home()}>"Choose another"</button>
     </div>
   </div>
 }

@@ -24,13 +24,14 @@ pub view Workshop() {
           tabindex="0"
           autofocus
           aria-label="The bench"
+          aria-describedby="message"
         >
           <Bench game={game} pair={pair} piece={piece}/>
         </div>
       } else {
         <Finale game={game}/>
       }
-      <p class="message" role="status">
+      <p id="message" class="message" role="status">
         <span key={session.message.number}>{session.message.words}</span>
       </p>
       if game.is_complete() { <TunePanel game={game}/> } else { <Tray game={game}/> }

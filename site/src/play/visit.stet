@@ -1,0 +1,59 @@
+// Which screen is showing, and the links by which friends share a puzzle.
+import browser
+import router
+import widgets/dialog
+import ../rules/recipe { Recipe }
+import ./session
+
+pub type Screen = home | workshop
+
+// The puzzle that the page's address names, unless that's the one being played already.
+pub live invitation: Recipe? = match Recipe.from_code(router.query("puzzle") else "") {
+  some(recipe) if not is_playing(recipe) => recipe
+  else => none
+}
+
+pub var screen: Screen = if session.has_game and @invitation is none { :workshop } else { :home }
+
+fn is_playing(recipe: Recipe) -> Bool { session.has_game and session.game.puzzle.recipe == recipe }
+
+pub fn go_home() {
+  session.step_away()
+  @screen = :home
+}
+
+pub fn carry_on() {
+  session.step_away()
+  router.replace("?puzzle={session.game.puzzle.recipe.code()}")
+  @screen = :workshop
+}
+
+pub action start(recipe: Recipe) {
+  skip if running
+
+  game = session.game
+  if game.tries() > 0 and not game.is_complete() {
+    is_sure = await dialog.confirm(
+      "Give up the puzzle that you're on?",
+      detail: "It has {game.placed().size} of its {game.grid().size()} pieces in place.",
+      accept: "Start the new one",
+      decline: "Keep it",
+    )
+    if not is_sure { return }
+  }
+
+  session.start(recipe)
+  carry_on()
+}
+
+pub action share() {
+  skip if running
+
+  link =
+    "{window.location.origin}{window.location.pathname}?puzzle={session.game.puzzle.recipe.code()}"
+  if await Clipboard.write(link) {
+    session.announce("The link is copied. A friend who opens it gets the very same pieces.")
+  } else {
+    session.announce("Send a friend this link, for the very same pieces: {link}")
+  }
+}

@@ -1,0 +1,34 @@
+// The first screen.
+import ../rules/game { Game }
+import ../rules/maker
+import ../rules/recipe { Recipe }
+import ./board { Board }
+import ./chooser { Chooser }
+
+const sample = part_solved(Recipe { grid: :twelve, difficulty: :gentle, number: 7 }, 8)
+
+pub view Home() {
+  <div class="hero">
+    <div class="pitch">
+      <h2 tabindex="-1" autofocus>"You can't see these pieces. " <em>"You can hear them."</em></h2>
+      <p>
+        "Every edge is a little melody. Find the piece that sings it back upside down, and each join "
+        "adds a phrase to a tune of your own. It's all played by ear and by keyboard, so blind and "
+        "sighted friends are evenly matched."
+      </p>
+      <Chooser/>
+    </div>
+    <div class="sample" inert><Board game={sample} singer={none} on.choose={}/></div>
+  </div>
+}
+
+fn part_solved(recipe: Recipe, joins: Int) -> Game {
+  var game = Game(maker.make(recipe))
+  while game.joins.size < joins {
+    game.take_hint()
+    game.turn(:forward)
+    game.try_together()
+  }
+
+  game
+}

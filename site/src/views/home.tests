@@ -1,0 +1,94 @@
+import test_tabs { BrowserTab, css, open_blank_tab, open_tab, wait }
+import ../helpers { QuietSpeaker, heard, open_small_puzzle, play_to_the_end, press_keys, said }
+import ../sound/speaker { Speaker }
+
+with test_tabs, Speaker = QuietSpeaker {}
+
+fn puzzle_title(tab: BrowserTab) -> List<Text> { tab.texts(css(".masthead p")) }
+
+test "the form starts the puzzle that's chosen, with the focus on the bench" {
+  tab = open_tab("/")
+  tab.click("9")
+  tab.click("Keen")
+  expect tab.is_visible("7 notes to an edge. Some wrong edges sound rather like the right one.")
+  tab.type("Puzzle number", "42")
+  tab.click("Start listening")
+  expect puzzle_title(tab) == ["Keen no. 42, 9 pieces"] and tab.is_focused(css("#bench"))
+  expect tab.count(css(".tile")) == 8 and tab.count(css(".stud.open")) == 7
+  tab.reload()
+  expect puzzle_title(tab) == ["Keen no. 42, 9 pieces"]
+}
+
+test "a number that's missing or out of range starts nothing" {
+  tab = open_tab("/")
+  tab.type("Puzzle number", each("", "0", "1000", "x"))
+  tab.click("Start listening")
+  expect puzzle_title(tab).is_empty()
+}
+
+test "a friend who opens the link hears the same pieces" {
+  tab = open_tab("/")
+  tab.click("6")
+  tab.click("Start listening")
+  tab.press("b")
+  mine = heard()
+  tab.click("Share")
+  expect said(tab).starts_with("The link is copied.")
+  friend = open_tab("/?{(tab.copied() else "").cut('?').1 else ""}", browser: "friend")
+  friend.click("Start listening")
+  friend.press("b")
+  expect heard() == mine and puzzle_title(friend) == puzzle_title(tab)
+}
+
+test "a link doesn't replace a puzzle that's under way without asking" {
+  tab = open_small_puzzle()
+  press_keys(tab, "left up t escape")
+  tab.visit("/?puzzle=sixteen-virtuoso-999")
+  expect tab.is_visible("This link is for Virtuoso no. 999, 16 pieces.")
+  tab.click("Start listening")
+  tab.click("Keep it")
+  tab.click("Back to my puzzle")
+  tab.reload()
+  expect tab.texts(css(".progress")) == ["2 of 4 pieces · 1 try"]
+  tab.visit("/?puzzle=sixteen-virtuoso-999")
+  tab.click("Start listening")
+  tab.click("Start the new one")
+  expect tab.texts(css(".progress")) == ["1 of 16 pieces · 0 tries"]
+}
+
+test "leaving in the middle of a try settles it, and the keys rest until the player is back" {
+  tab = open_small_puzzle()
+  press_keys(tab, "left up t")
+  tab.click("New puzzle")
+  expect heard().is_empty()
+  press_keys(tab, "t k")
+  wait(5s)
+  tab.click("Back to my puzzle")
+  expect tab.texts(css(".progress")) == ["2 of 4 pieces · 1 try"]
+}
+
+test "a finished puzzle makes way for another without a question" {
+  tab = open_small_puzzle()
+  play_to_the_end(tab)
+  tab.click("Choose another")
+  tab.click("Start listening")
+  expect tab.texts(css(".progress")) == ["1 of 4 pieces · 0 tries"]
+}
+
+test "a bad link, or a save that's been tampered with, leads to the first screen" {
+  tab = open_small_puzzle()
+  saved = tab.stored(:local, "game") else ""
+  expect saved.contains("[1,4,2,0,-1]")
+  tab.store(:local, "game", saved.replace("[1,4,2,0,-1]", "[1,4,2,0,0]"))
+  tab.visit("/?puzzle=nonsense")
+  expect tab.is_visible("Start listening") and not tab.is_visible("Back to my puzzle")
+}
+
+test "the puzzle can be played when nothing can be saved" {
+  tab = open_blank_tab()
+  tab.set_storage_full(true)
+  tab.visit("/?puzzle=six-keen-5")
+  tab.click("Start listening")
+  press_keys(tab, "up up t escape")
+  expect tab.texts(css(".progress")) == ["1 of 6 pieces · 1 try"]
+}
