@@ -36,7 +36,8 @@ button[aria-pressed="true"] { color: var(--open); }
 button.primary { border-color: var(--open); color: var(--night); background: var(--open); font-weight: 650; }
 button.primary:hover { background: #ffd591; }
 
-button .key kbd kbd { border: 0; color: inherit; background: rgb(0 0 0 / 0.28); box-shadow: none; }
+button .key kbd { color: inherit; }
+button .key kbd kbd { border: 0; background: rgb(0 0 0 / 0.28); box-shadow: none; }
 button.primary .key kbd kbd { background: rgb(0 0 0 / 0.13); }
 
 .panel { display: grid; gap: 0.6rem; padding: 0.9rem 1rem; border: 1px solid var(--line); border-radius: 1rem; background: var(--panel); }
@@ -53,3 +54,7 @@ button.primary .key kbd kbd { background: rgb(0 0 0 / 0.13); }
 
 fieldset { min-width: 0; margin: 0; padding: 0; border: 0; }
 .choices { display: flex; flex-wrap: wrap; gap: 0.35rem; }
+
+input:not([type]) { background: var(--night); }
+input { accent-color: var(--held); }
+dialog { border: 1px solid var(--line); color: var(--ink); background: var(--panel); }

@@ -5,6 +5,7 @@ import ./play/session
 import ./play/visit
 import ./sound/speaker { BrowserSpeaker, Speaker }
 import ./views/home { Home }
+import ./views/sound_settings { SoundSettings }
 import ./views/workshop { Workshop }
 
 const config = site.Config { base: "./" }
@@ -20,6 +21,7 @@ view Page() {
         :workshop => <Workshop/>
       }
     </main>
+    if visit.popup == :sound { <SoundSettings on.close={visit.close_popup()}/> }
     <dialog.ConfirmDialog/>
   </div>
 }
@@ -33,6 +35,7 @@ view Masthead() {
         <button type="button" class="ghost" on.click={visit.go_home()}>"New puzzle"</button>
         <button type="button" class="ghost" on.click={visit.share()}>"Share"</button>
       }
+      <button type="button" class="ghost" on.click={visit.open(:sound)}>"Sound and speech"</button>
     </nav>
   </header>
 }

@@ -12,7 +12,8 @@ import ./sound/speaker { Speaker }
 pub data QuietSpeaker {}
 
 pub QuietSpeaker is Speaker {
-  fn play(self, _score: Score) {}
+  fn play(self, _score: Score, _volume: Int) {}
+  fn say(self, _words: Str) {}
 }
 
 pub fn open_small_puzzle() -> BrowserTab {

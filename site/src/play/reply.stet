@@ -31,6 +31,14 @@ pub fn Reply.after(take self, preface: Str) -> Reply {
   if @words.is_empty() { self } else { Reply { ..self, words: preface + @words } }
 }
 
+pub fn Reply.with_time_to_speak(take self, ms_per_letter: Int) -> Reply {
+  wait_ms = @words.char_count() * ms_per_letter
+  if wait_ms == 0 or @score.is_empty() { return self }
+  var score: Score = [rest(wait_ms)]
+  score.extend(@score)
+  Reply { ..self, score }
+}
+
 pub fn make_move(edit game: Game, move: Move) {
   // Only a try can put a piece on the board, or count against the player.
   claim game.joins == old game.joins and game.misses == old game.misses

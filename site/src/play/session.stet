@@ -4,15 +4,16 @@ import ../rules/game { Direction, Game, Pair }
 import ../rules/maker
 import ../rules/recipe { Recipe, first_recipe }
 import ../sound/player
-import ../sound/score { Lane, Pace, length_of }
+import ../sound/preferences
+import ../sound/score { Lane, length_of }
 import ./reply { Move, Reply, make_move, reply_to, steps_of, touch, verdict }
 import ./words
 
-live saved = storage.slot("game", Game(maker.make(first_recipe)), on.outside_change: greet())
+live saved = storage.slot("game", Game(maker.make(first_recipe)), on.outside_change: catch_up())
 pub live game = @saved.value
 pub live has_game = @saved.found is not none
 
-const pace = Pace.steady
+live pace = preferences.chosen.pace
 
 // `number` tells a message from an earlier one with the same words, which has to be read out again.
 pub data Message { words: Text = "", number: Int = 0 }
@@ -27,23 +28,24 @@ pub var pressed: Pair? = none
 var lane = Lane.open
 var finger: Int? = none
 
-pub fn start(recipe: Recipe) {
-  @saved.set(Game(maker.make(recipe)))
-  greet()
-}
+pub fn start(recipe: Recipe) { @saved.set(Game(maker.make(recipe))) }
 
-fn greet() { present(Reply { words: words.greeting(@game), lane: :open }) }
+pub fn greet() { present(Reply { words: words.greeting(@game), lane: :open }) }
+
+// Another tab has moved the pieces, so the last message is out of date. That tab does the talking.
+fn catch_up() { show(words.greeting(@game)) }
 
 pub fn make(move: Move) {
   preface = cut_try_short() else return
   @saved.change(it => make_move(edit it, move))
-  present(reply_to(move, @game, pace).after(preface))
+  reply = reply_to(move, @game, @pace).after(preface)
+  present(reply.with_time_to_speak(preferences.chosen.narration.ms_per_letter))
 }
 
 // Sounds one step. Without `on_lane`, that's a step of the edge that was heard last.
 pub fn touch_step(step: Int, on_lane: Lane? = none) {
   preface = cut_try_short() else return
-  reply = touch(@game, on_lane else @lane, step, pace)
+  reply = touch(@game, on_lane else @lane, step, @pace)
   present(reply.after(preface))
   if not reply.score.is_empty() { @finger = step }
 }
@@ -61,7 +63,7 @@ pub fn slide_finger(direction: Direction) {
 pub fn try_together() {
   if @pressed is not none { return finish_try() }
   pair = @game.pair() else return make(:ask_where)
-  score = steps_of(@game, pair, :together, pace)
+  score = steps_of(@game, pair, :together, @pace)
   @pressed = pair
   present(Reply { score })
   finish_try_after(length_of(score))
@@ -78,9 +80,7 @@ pub fn step_away() {
   player.hush()
 }
 
-pub fn announce(sentence: Str) {
-  @message = Message { words: sentence, number: @message.number + 1 }
-}
+pub fn announce(sentence: Str) { present(Reply { words: sentence }) }
 
 action finish_try_after(time: Duration) {
   restart if running
@@ -113,11 +113,16 @@ fn cut_try_short() -> Text? {
 }
 
 fn present(reply: Reply) {
-  if not reply.words.is_empty() { announce(reply.words) }
+  if not reply.words.is_empty() { show(reply.words) }
   if reply.lane is some(lane) {
     @lane = lane
     @finger = none
   }
 
+  player.speak(reply.words)
   player.play(reply.score)
+}
+
+fn show(sentence: Str) {
+  @message = Message { words: sentence, number: @message.number + 1 }
 }

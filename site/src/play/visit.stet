@@ -6,6 +6,7 @@ import ../rules/recipe { Recipe }
 import ./session
 
 pub type Screen = home | workshop
+pub type Popup = sound
 
 // The puzzle that the page's address names, unless that's the one being played already.
 pub live invitation: Recipe? = match Recipe.from_code(router.query("puzzle") else "") {
@@ -15,7 +16,19 @@ pub live invitation: Recipe? = match Recipe.from_code(router.query("puzzle") els
 
 pub var screen: Screen = if session.has_game and @invitation is none { :workshop } else { :home }
 
+pub var popup: Popup? = none
+
 fn is_playing(recipe: Recipe) -> Bool { session.has_game and session.game.puzzle.recipe == recipe }
+
+pub fn open(popup: Popup) {
+  session.step_away()
+  @popup = popup
+}
+
+pub fn close_popup() {
+  session.step_away()
+  @popup = none
+}
 
 pub fn go_home() {
   session.step_away()
@@ -23,7 +36,7 @@ pub fn go_home() {
 }
 
 pub fn carry_on() {
-  session.step_away()
+  session.greet()
   router.replace("?puzzle={session.game.puzzle.recipe.code()}")
   @screen = :workshop
 }
@@ -49,6 +62,7 @@ pub action start(recipe: Recipe) {
 pub action share() {
   skip if running
 
+  session.step_away()
   link =
     "{window.location.origin}{window.location.pathname}?puzzle={session.game.puzzle.recipe.code()}"
   if await Clipboard.write(link) {

@@ -1,4 +1,5 @@
 // Plays one score at a time, and keeps track of the part that's sounding.
+import ./preferences
 import ./score { Score, Spot }
 import ./speaker { Speaker }
 
@@ -7,7 +8,7 @@ pub var sounding: Spot? = none
 pub action play(score: Score) {
   restart if running
 
-  Speaker.play(score)
+  Speaker.play(score, preferences.chosen.volume)
 
   // Each wait is measured from the start, so late timers don't add up over a long tune.
   var due = Clock.monotonic()
@@ -20,4 +21,12 @@ pub action play(score: Score) {
   @sounding = none
 }
 
-pub fn hush() { play([]) }
+// Reads the words aloud if the player has asked for that.
+pub fn speak(words: Str) {
+  if preferences.chosen.narration == :aloud { Speaker.say(words) }
+}
+
+pub fn hush() {
+  play([])
+  speak("")
+}

@@ -1,4 +1,5 @@
 // What edges sound like, as plain data. The synthesizer turns it into sound.
+import json { Json }
 import ../rules/edge { Height, Overlap, overlaps }
 
 // A gap sounds as a `flutter` and a collision as a `buzz`. Those are the only rough voices.
@@ -25,6 +26,8 @@ pub table Pace | title: Str | step_ms: Int {
   steady       | "Steady"   | 300
   brisk        | "Brisk"    | 180
 }
+
+pub Pace is Json
 
 pub const level_pitch = 69
 

@@ -4,14 +4,26 @@ import ./score { Score }
 import ./synth
 
 pub port Speaker {
-  // Plays a score in place of whatever was playing.
-  play(score: Score)
+  // Plays a score in place of whatever was playing. The volume is a percentage.
+  play(score: Score, volume: Int)
+
+  // Speaks in place of whatever was being said.
+  say(words: Str)
 }
 
 pub data BrowserSpeaker {}
 
 pub BrowserSpeaker is Speaker {
-  fn play(self, score: Score) { perform(score) }
+  fn play(self, score: Score, volume: Int) { perform(score, volume) }
+
+  fn say(self, words: Str) {
+    if not window.supports("speechSynthesis") { return }
+    window.speech_synthesis.cancel()
+    if words.is_empty() { return }
+    utterance = SpeechSynthesisUtterance(words)
+    utterance.lang = "en"
+    window.speech_synthesis.speak(utterance)
+  }
 }
 
 // A browser allows sound only after a click or a key press, so this is made for the first score.
@@ -23,12 +35,12 @@ var fader: GainNode? = none
 // Notes are handed to the browser this many seconds early. A whole tune at once would strain it.
 const lookahead = 2.0
 
-action perform(score: Score) {
+action perform(score: Score, volume: Int) {
   restart if running
 
   context = open_audio() else return
   if @fader is some(last) { last.gain.set_target_at_time(0, context.current_time, 0.015) }
-  output = GainNode(context, gain: 0.8)
+  output = GainNode(context, gain: (F64(volume) / 100.0).pow(1.5))
   output.connect(context.destination)
   @fader = output
   if context.state != :running {
