@@ -4,6 +4,8 @@ import ./play/keys
 import ./play/session
 import ./play/visit
 import ./sound/speaker { BrowserSpeaker, Speaker }
+import ./views/controls { KeyButton }
+import ./views/help { Help }
 import ./views/home { Home }
 import ./views/sound_settings { SoundSettings }
 import ./views/workshop { Workshop }
@@ -13,7 +15,7 @@ const config = site.Config { base: "./" }
 with Speaker = BrowserSpeaker {}
 
 view Page() {
-  <div class="page dark" on.keydown={if visit.screen == :workshop { keys.press(event) }}>
+  <div class="page dark" on.keydown={keys.press(event)}>
     <Masthead/>
     <main>
       match visit.screen {
@@ -21,6 +23,7 @@ view Page() {
         :workshop => <Workshop/>
       }
     </main>
+    if visit.popup == :help { <Help on.close={visit.close_popup()}/> }
     if visit.popup == :sound { <SoundSettings on.close={visit.close_popup()}/> }
     <dialog.ConfirmDialog/>
   </div>
@@ -36,6 +39,7 @@ view Masthead() {
         <button type="button" class="ghost" on.click={visit.share()}>"Share"</button>
       }
       <button type="button" class="ghost" on.click={visit.open(:sound)}>"Sound and speech"</button>
+      <KeyButton order={:help} class="ghost" aria-label="Help">"Help"</KeyButton>
     </nav>
   </header>
 }

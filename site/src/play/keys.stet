@@ -3,8 +3,9 @@ import widgets/shortcuts { Command }
 import ../rules/game { Direction }
 import ./reply { Move }
 import ./session
+import ./visit
 
-pub type Order = move(Move) | touch(step: Int) | slide(Direction) | try_together | hush
+pub type Order = move(Move) | touch(step: Int) | slide(Direction) | try_together | hush | help
 
 pub const commands: List<Command<Order>> = [
   Command { id: :move(:hear_open), label: "Hear the open edge", keys: "f" },
@@ -35,12 +36,17 @@ pub const commands: List<Command<Order>> = [
   Command { id: :move(:ask_board), label: "Describe the board", keys: "d" },
   Command { id: :move(:hear_tune), label: "Play the music so far", keys: "m" },
   Command { id: :hush, label: "Stop the sound", keys: "escape" },
+  Command { id: :help, label: "Show this help", keys: "?" },
 ]
 
 var listener = shortcuts.Listener()
 
 pub fn press(key: KeyEvent) {
-  order = step_under(key) else @listener.press(key, commands) else return
+  order = match visit.screen {
+    :workshop => step_under(key) else @listener.press(key, commands) else return
+    :home =>
+      @listener.press(key, commands.filter(command => command.id is :hush | :help)) else return
+  }
 
   // A key that's held down would cut off its own sound.
   if not key.repeat { obey(order) }
@@ -60,6 +66,7 @@ pub fn obey(order: Order) {
     :slide(direction) => session.slide_finger(direction)
     :try_together => session.try_together()
     :hush => session.hush()
+    :help => visit.open(:help)
   }
 }
 

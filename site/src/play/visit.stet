@@ -6,7 +6,7 @@ import ../rules/recipe { Recipe }
 import ./session
 
 pub type Screen = home | workshop
-pub type Popup = sound
+pub type Popup = help | sound
 
 // The puzzle that the page's address names, unless that's the one being played already.
 pub live invitation: Recipe? = match Recipe.from_code(router.query("puzzle") else "") {

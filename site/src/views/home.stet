@@ -4,6 +4,7 @@ import ../rules/maker
 import ../rules/recipe { Recipe }
 import ./board { Board }
 import ./chooser { Chooser }
+import ./lesson { Lesson }
 
 const sample = part_solved(Recipe { grid: :twelve, difficulty: :gentle, number: 7 }, 8)
 
@@ -20,6 +21,8 @@ pub view Home() {
     </div>
     <div class="sample" inert><Board game={sample} singer={none} on.choose={}/></div>
   </div>
+  <h2 class="sr-only">"What to listen for"</h2>
+  <Lesson/>
 }
 
 fn part_solved(recipe: Recipe, joins: Int) -> Game {

@@ -1,0 +1,8 @@
+.help { width: min(66rem, 100vw - 1.5rem); max-width: none; }
+header { display: flex; align-items: center; justify-content: space-between; }
+h2 { margin: 0; font: 600 1.6rem var(--font-heading); outline: none; }
+h3, p { margin: 0; }
+p { color: var(--soft-ink); }
+
+.help :global(dl.shortcuts) { display: block; columns: 17rem; column-gap: 2.5rem; }
+.help :global(dl.shortcuts > div) { break-inside: avoid; }

@@ -1,0 +1,27 @@
+import widgets/dialog
+import widgets/shortcuts
+import ../play/keys
+import ./lesson { Lesson }
+
+pub view Help(on.close) {
+  <dialog.Dialog class="help" aria-labelledby="help-title" on.close={on.close()}>
+    <div class="stack">
+      <header>
+        <h2 id="help-title" tabindex="-1" autofocus>"How to play"</h2>
+        <button type="button" class="primary" on.click={on.close()}>"Close"</button>
+      </header>
+      <p>
+        "The top left piece is on the board already. Listen to one of its open edges, then pick up "
+        "and turn the loose pieces until one answers it, and try the two together. Listening is "
+        "free, but tries are counted, and so are hints. A soft note before each edge gives its level."
+      </p>
+      <h3>"Keys"</h3>
+      <p>
+        "The number keys run along the edge that you heard last, a step to a key. After a miss, they "
+        "feel its gaps and collisions. With a screen reader, the keys work while the bench has the focus."
+      </p>
+      <shortcuts.Sheet commands={keys.commands}/>
+      <Lesson/>
+    </div>
+  </dialog.Dialog>
+}

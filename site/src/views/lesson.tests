@@ -1,0 +1,29 @@
+import test_tabs { css, open_tab, role }
+import ../helpers { QuietSpeaker, heard, last_score, open_small_puzzle, said }
+import ../sound/speaker { Speaker }
+
+with test_tabs, Speaker = QuietSpeaker {}
+
+test "each example sounds as its caption says" {
+  tab = open_tab("/")
+  tab.click("Hear it: Bumps rise, hollows fall")
+  expect heard() == [74, 79, 69, 59, 67] and tab.count(css(".lesson circle")) == 1
+  tab.click("Hear it: A partner sings it upside down")
+  expect heard()[5..] == [64, 59, 69, 79, 71]
+  tab.click("Hear it: A wrong edge is rough")
+  expect last_score().map(beat => beat.notes[1].voice)
+    == [:buzz, :marimba, :buzz, :marimba, :flutter]
+  tab.click("Hear it: The right edge is smooth")
+  expect last_score().size == 5 and not last_score().any(beat => beat.is_rough())
+}
+
+test "the question mark opens the help, and closing it goes back to the bench" {
+  tab = open_small_puzzle()
+  tab.press("?")
+  expect tab.has_text(role(:dialog), "Try the two together")
+  tab.click("Hear it: A wrong edge is rough")
+  tab.press("escape")
+  expect heard().is_empty() and tab.is_focused(css("#bench"))
+  tab.press("up")
+  expect said(tab) == "Dove, edge 2."
+}
