@@ -39,14 +39,20 @@ pub const commands: List<Command<Order>> = [
   Command { id: :help, label: "Show this help", keys: "?" },
 ]
 
+live is_at_bench = visit.screen == :workshop and not session.game.is_complete()
+
+// A key that has nothing to do is left to the browser, and doesn't cut off the finished tune.
+live available = commands.filter(command => match command.id {
+  :hush | :help => true
+  :move(:hear_tune | :ask_where | :ask_board) => visit.screen == :workshop
+  else => @is_at_bench
+})
+
 var listener = shortcuts.Listener()
 
 pub fn press(key: KeyEvent) {
-  order = match visit.screen {
-    :workshop => step_under(key) else @listener.press(key, commands) else return
-    :home =>
-      @listener.press(key, commands.filter(command => command.id is :hush | :help)) else return
-  }
+  step = if @is_at_bench { step_under(key) } else { none }
+  order = step else @listener.press(key, @available) else return
 
   // A key that's held down would cut off its own sound.
   if not key.repeat { obey(order) }

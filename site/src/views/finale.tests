@@ -44,11 +44,12 @@ test "the last join plays the whole tune" {
   expect melody().size == 18
 }
 
-test "a miss is counted at the end, and the keys do no harm there" {
+test "a miss is counted at the end, and a stray key doesn't cut off the tune" {
   tab = open_small_puzzle()
   press_keys(tab, "t escape")
   play_to_the_end(tab)
   press_keys(tab, "t up right k n e h f j b 1 . ,")
+  expect melody().size == 18
   wait(5s)
   expect tab.is_visible("You joined 4 pieces in 4 tries. It can be done in 3.")
 }
