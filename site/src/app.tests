@@ -90,7 +90,7 @@ test "the number keys run along whichever edge was heard last" {
 test "the period and the comma slide a finger along, and it stops at the ends" {
   tab = open_small_puzzle()
   press_keys(tab, "f . . .")
-  expect heard() == [74]
+  expect heard() == [74] and said(tab) == "Step 3."
   press_keys(tab, ". . .")
   expect heard() == [71]
   press_keys(tab, "2 , ,")

@@ -108,13 +108,17 @@ pub fn touch(game: Game, wanted: Lane, step: Int, pace: Pace) -> Reply {
   lane = if wanted == :together and not game.has_missed() { Lane.held } else { wanted }
   steps = steps_of(game, pair, lane, pace)
   beat = steps.get(step) else return Reply { words: "These edges have {steps.size} steps." }
-  detail = if lane == :together {
-    "Step {step + 1}, {words.contact(game.contacts(pair)[step])}."
-  } else {
-    ""
+  if lane == :together {
+    contact = words.contact(game.contacts(pair)[step])
+    return Reply { words: "Step {step + 1}, {contact}.", score: [beat], lane }
   }
 
-  Reply { words: detail, score: [beat], lane }
+  height = words.height(heights_along(game, pair, lane)[step])
+  Reply {
+    words: if game.lamp == :lit { "Step {step + 1}, height {height}." } else { "" },
+    score: [beat],
+    lane,
+  }
 }
 
 fn hearing(game: Game, pair: Pair, lane: Lane, pace: Pace, name: Str) -> Reply {

@@ -43,21 +43,27 @@ pub fn make(move: Move) {
 }
 
 // Sounds one step. Without `on_lane`, that's a step of the edge that was heard last.
-pub fn touch_step(step: Int, on_lane: Lane? = none) {
-  preface = cut_try_short() else return
-  reply = touch(@game, on_lane else @lane, step, @pace)
-  present(reply.after(preface))
-  if not reply.score.is_empty() { @finger = step }
-}
+pub fn touch_step(step: Int, on_lane: Lane? = none) { put_finger(step, on_lane, "") }
 
+// A finger that slides has no number key to tell it where it is, so the step is named.
 pub fn slide_finger(direction: Direction) {
   last_step = @game.puzzle.recipe.difficulty.steps - 1
-  touch_step(match (direction, @finger) {
+  step = match (direction, @finger) {
     (:forward, none) => 0
-    (:forward, some(step)) => min(step + 1, last_step)
+    (:forward, some(last)) => min(last + 1, last_step)
     (:back, none) => last_step
-    (:back, some(step)) => max(step - 1, 0)
-  })
+    (:back, some(last)) => max(last - 1, 0)
+  }
+
+  put_finger(step, none, "Step {step + 1}.")
+}
+
+fn put_finger(step: Int, on_lane: Lane?, default_words: Str) {
+  preface = cut_try_short() else return
+  var reply = touch(@game, on_lane else @lane, step, @pace)
+  if reply.words.is_empty() { reply.words = default_words }
+  present(reply.after(preface))
+  if not reply.score.is_empty() { @finger = step }
 }
 
 pub fn try_together() {

@@ -81,6 +81,8 @@ test "the lamp gives the same heights to the eye and in words, and the score rem
   levels =
     curve_ends(tab.attribute(css(".held .rim"), "d") else "").map(end => end.words().list()[1])
   expect levels == ["8.0", "14.0", "26.0", "38.0", "20.0", "14.0"]
+  tab.press("4")
+  expect said(tab) == "Step 4, height −4."
   press_keys(tab, "l up")
   expect said(tab) == "Robin, edge 3." and tab.count(css(".rim")) == 0
   expect tab.texts(css(".progress")) == ["1 of 4 pieces · 0 tries, with the lamp"]
