@@ -72,9 +72,10 @@ test "a try is dropped if another tab moves the pieces in the middle of it" {
   other = open_tab("/")
   tab.press("t")
   other.press("right")
-  wait(5s)
+  wait(each(100ms, 5s))
   tab.press("w")
-  expect said(tab).ends_with("In hand: Lark, edge 1. Nothing is nearby. 3 to go, after 0 tries.")
+  expect said(tab)
+    == "Open edge: Right of Wren. In hand: Lark, edge 1. Nothing is nearby. 3 to go, after 0 tries."
 }
 
 test "the number keys run along whichever edge was heard last" {
@@ -111,4 +112,22 @@ test "after a miss, a finger feels each gap and collision, until the piece is tu
 
   press_keys(tab, "up 3")
   expect not last_score()[0].is_rough()
+}
+
+test "two tabs that try the same fit at once make one join" {
+  tab = open_small_puzzle()
+  press_keys(tab, "left up")
+  other = open_tab("/")
+  tab.press("t")
+  other.press("t")
+  wait(5s)
+  for each_tab in [tab, other] {
+    expect each_tab.texts(css(".progress")) == ["2 of 4 pieces · 1 try"]
+  }
+}
+
+test "nothing that a player does at random breaks the page" {
+  set_time_limit(120s)
+  tab = if each(true, false) { open_small_puzzle() } else { open_tab("/") }
+  tab.run_random_steps(120)
 }

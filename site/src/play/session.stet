@@ -32,8 +32,11 @@ pub fn start(recipe: Recipe) { @saved.set(Game(maker.make(recipe))) }
 
 pub fn greet() { present(Reply { words: words.greeting(@game), lane: :open }) }
 
-// Another tab has moved the pieces, so the last message is out of date. That tab does the talking.
-fn catch_up() { show(words.greeting(@game)) }
+// Another tab has moved the pieces, so the last message and any try are out of date.
+fn catch_up() {
+  @pressed = none
+  show(words.greeting(@game))
+}
 
 pub fn make(move: Move) {
   preface = cut_try_short() else return
@@ -99,7 +102,7 @@ fn finish_try() {
   pair = @pressed else return
   @pressed = none
 
-  // Another tab may have moved the pieces since these two were pressed together.
+  // Another tab may have moved the pieces without this one having heard yet.
   was_tried = @saved.change(it => {
     if it.pair() != pair { return false }
     it.try_together()
@@ -111,11 +114,11 @@ fn finish_try() {
 }
 
 // A move that's made during a try gets its verdict at once. This returns the words to put before
-// the move's own, or none if the try was a join, since the move was meant for a piece that's gone.
+// the move's own, or none unless the try missed, since the move was meant for a piece that's gone.
 fn cut_try_short() -> Text? {
   pair = @pressed else return ""
   finish_try()
-  if @game.joins.has(pair) { none } else { "No fit. " }
+  if @game.misses.has(pair) { "No fit. " } else { none }
 }
 
 fn present(reply: Reply) {
