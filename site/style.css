@@ -19,6 +19,8 @@
 }
 
 .page {
+  --border: var(--line);
+  --muted-foreground: var(--soft-ink);
   min-height: 100dvh;
   padding: 0 max(clamp(0.75rem, 3vw, 2rem), calc(50% - 39rem)) 1.5rem;
   color: var(--ink);
@@ -48,13 +50,14 @@ button.primary .key kbd kbd { background: rgb(0 0 0 / 0.13); }
 /* A piece's bird is only a shadow until it's joined. */
 .unseen { filter: brightness(0) invert(1); opacity: 0.4; }
 
-@media (max-width: 36rem) {
-  button .key { display: none; }
-}
-
 fieldset { min-width: 0; margin: 0; padding: 0; border: 0; }
 .choices { display: flex; flex-wrap: wrap; gap: 0.35rem; }
 
 input:not([type]) { background: var(--night); }
-input { accent-color: var(--held); }
 dialog { border: 1px solid var(--line); color: var(--ink); background: var(--panel); }
+
+@media (max-width: 36rem) {
+  button .key { display: none; }
+  .masthead nav { flex: 1 1 100%; justify-content: space-between; }
+  .masthead nav button { padding-inline: 0.3rem; font-size: 0.9rem; }
+}

@@ -131,3 +131,13 @@ test "nothing that a player does at random breaks the page" {
   tab = if each(true, false) { open_small_puzzle() } else { open_tab("/") }
   tab.run_random_steps(120)
 }
+
+test "every screen fits a phone" {
+  tab = open_tab("/?puzzle=sixteen-virtuoso-1")
+  tab.resize(340, 700)
+  expect not tab.overflows_horizontally(css("html"))
+  tab.click("Start listening")
+  expect not tab.overflows_horizontally(css("html"))
+  tab.click("Help")
+  expect not tab.overflows_horizontally(css("dialog"))
+}

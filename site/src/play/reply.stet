@@ -160,7 +160,7 @@ fn tune_so_far(game: Game) -> Reply {
     return Reply { words: "There's no tune yet. Each join adds a phrase." }
   }
 
-  phrases = "{game.joins.size} of {game.grid().size() - 1} phrases."
+  phrases = "Your tune, {game.joins.size} of {game.grid().size() - 1} phrases."
   Reply { words: phrases, score: tune.whole_tune(game) }
 }
 

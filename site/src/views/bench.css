@@ -44,5 +44,5 @@
   .upper .slab, .lower .slab { padding-inline: 0.75rem; }
   .buttons { flex: 1 1 100%; }
   .buttons :global(button), .actions :global(button) { flex: 1 1 auto; }
-  .actions :global(.primary) { min-width: 0; }
+  .actions :global(.primary) { order: -1; min-width: 100%; min-height: 2.75rem; }
 }

@@ -11,7 +11,7 @@ fn melody() -> List<Int> {
 
 fn note_levels(tab: BrowserTab) -> List<Text> {
   List.filled_by(5, step => {
-    tab.attribute(css(".staff svg:first-child .note:nth-of-type({step + 1})"), "cy") else ""
+    tab.attribute(css(".staff > :first-child .note:nth-of-type({step + 1})"), "cy") else ""
   })
 }
 
@@ -28,7 +28,7 @@ test "a join writes its phrase on the staff, and its bird sings it" {
   wait(5s)
   expect tab.count(css(".singing")) == 0
   tab.click("Play it so far")
-  expect said(tab) == "1 of 3 phrases." and melody() == [71, 69, 64, 59, 67, 76]
+  expect said(tab) == "Your tune, 1 of 3 phrases." and melody() == [71, 69, 64, 59, 67, 76]
 }
 
 test "the last join plays the whole tune" {
@@ -38,6 +38,7 @@ test "the last join plays the whole tune" {
   expect melody() == [71, 69, 64, 59, 67, 76, 76, 64, 76, 71, 59, 69, 79, 74, 59, 69, 76, 67]
   expect tab.is_visible("You joined 4 pieces in 3 tries. Not one try missed.")
   expect tab.is_focused(css(".finale h2")) and tab.count(css(".piece")) == 4
+  expect tab.texts(css(".staff small")) == ["Robin", "Dove", "Lark"]
   tab.click("Stop")
   expect melody().is_empty()
   tab.click("Play your tune")

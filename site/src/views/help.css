@@ -1,6 +1,7 @@
 .help { width: min(66rem, 100vw - 1.5rem); max-width: none; }
 header { display: flex; align-items: center; justify-content: space-between; }
 h2 { margin: 0; font: 600 1.6rem var(--font-heading); outline: none; }
+.stack { --gap: 0.6rem; }
 h3, p { margin: 0; }
 p { color: var(--soft-ink); }
 

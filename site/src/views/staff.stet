@@ -8,15 +8,25 @@ pub view Staff(game: Game) {
   live won = phrases(game)
   live total = game.grid().size() - 1
 
-  <div class="staff" role="img" aria-label="The tune, with {@won.size} of {@total} phrases">
+  <div
+    class="staff"
+    class.whole={game.is_complete()}
+    role="img"
+    aria-label="The tune, with {@won.size} of {@total} phrases"
+  >
     for index in 0..@total {
-      <svg viewBox="0 0 100 52" preserveAspectRatio="xMidYMid slice">
-        <path
-          class="lines"
-          d="M 0 6 h 100 M 0 16 h 100 M 0 26 h 100 M 0 36 h 100 M 0 46 h 100 M 99 6 V 46"
-        />
-        if @won.get(index) is some(phrase) { <Notes phrase={phrase}/> }
-      </svg>
+      <div>
+        <svg viewBox="0 0 100 52">
+          <path
+            class="lines"
+            d="M 0 6 h 100 M 0 16 h 100 M 0 26 h 100 M 0 36 h 100 M 0 46 h 100 M 99 6 V 46"
+          />
+          if @won.get(index) is some(phrase) { <Notes phrase={phrase}/> }
+        </svg>
+        if game.is_complete() {
+          <small>{game.bird(game.joins[index].held.cell).title}</small>
+        }
+      </div>
     }
   </div>
 }

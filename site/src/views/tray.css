@@ -4,7 +4,7 @@
 .keys { display: flex; align-items: center; gap: 0.3rem; }
 .none { margin: 0; color: var(--soft-ink); font-size: 0.875rem; }
 
-ul { display: grid; grid-template-columns: repeat(auto-fill, minmax(4.9rem, 1fr)); gap: 0.4rem; margin: 0; padding: 0; list-style: none; }
+ul { display: grid; grid-template-columns: repeat(auto-fill, minmax(4.75rem, 1fr)); gap: 0.4rem; margin: 0; padding: 0; list-style: none; }
 li { margin: 0; }
 
 .tile {
@@ -21,9 +21,10 @@ li { margin: 0; }
 
 .tile:hover { background: #343869; }
 .tile[aria-current] { border-color: var(--held); color: var(--held); background: #27405c; }
-.unseen { width: 2.1rem; }
+.unseen { width: 1.5rem; scale: 1.3; }
 
 @media (max-width: 36rem) {
   .tray { grid-template-columns: minmax(0, 1fr); }
   .keys { display: none; }
+  ul { gap: 0.25rem; }
 }
