@@ -43,6 +43,7 @@ pub fn make_move(edit game: Game, move: Move) {
   // Only a try can put a piece on the board, or count against the player.
   claim game.joins == old game.joins and game.misses == old game.misses
   claim game.puzzle == old game.puzzle
+  claim if move is :pick_up(cell) and not game.is_placed(cell) { game.held()?.cell == cell }
 
   match move {
     :turn(direction) => game.turn(direction)

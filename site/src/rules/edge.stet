@@ -42,6 +42,8 @@ pub fn overlaps(first: [Height], second: [Height]) -> List<Overlap> {
 // How much two edges differ from a fit: all of their gaps and collisions, added up.
 pub fn misfit(first: [Height], second: [Height]) -> Int {
   require first.size == second.size
+  claim result
+    == range_list(0, first.size).sum(step => (first[step] + second[second.size - 1 - step]).abs())
   claim (result == 0) == is_reversed_complement(first, second)
 
   overlaps(first, second).sum(overlap => overlap.abs())

@@ -50,7 +50,7 @@ pub type Game {
   }
   // Every join is an exact fit, and puts its piece in the right place, the right way up.
   claim every join in @joins {
-    join.open.cell < @puzzle.pieces.size
+    join.open.cell < @puzzle.recipe.grid.size()
       and @puzzle.recipe.grid.partner(join.open) == join.held
       and fits(@puzzle.edge(join.held), @puzzle.edge(join.open))
   }
@@ -161,6 +161,13 @@ pub fn Game.try_together(edit self) {
 
 // Brings the next edge of the held piece round to face the open one.
 pub fn Game.turn(edit self, direction: Direction) {
+  claim if old @pair() is some(before) and @pair() is some(after) {
+    after.open == before.open
+      and after.held.cell == before.held.cell
+      and Int(after.held.side)
+        == (Int(before.held.side) + (if direction == :forward { 1 } else { 3 })) % 4
+  }
+
   if @is_complete() { return }
   @loose[@hand].turns = step_round(@loose[@hand].turns, direction, 4)
 }

@@ -49,6 +49,20 @@ pub fn Grid.partner(self, edge: EdgeId) -> EdgeId? {
   EdgeId { cell: neighbor, side: opposite(edge.side) }
 }
 
+// Partners are one row or one column apart, and only the rim has none.
+pub proof fn partners_are_side_by_side(grid: Grid, edge: EdgeId) {
+  require edge.cell < grid.size()
+
+  spec row = grid.row_of(edge.cell)
+    + (if edge.side == :bottom { 1 } else if edge.side == :top { -1 } else { 0 })
+  spec column = grid.column_of(edge.cell)
+    + (if edge.side == :right { 1 } else if edge.side == :left { -1 } else { 0 })
+  claim match grid.partner(edge) {
+    none => not (0 <= row < grid.rows and 0 <= column < grid.columns)
+    some(other) => grid.row_of(other.cell) == row and grid.column_of(other.cell) == column
+  }
+}
+
 pub proof fn partners_are_mutual(grid: Grid, edge: EdgeId) {
   require edge.cell < grid.size()
   claim if grid.partner(edge) is some(other) { grid.partner(other) == edge }

@@ -6,9 +6,9 @@ import ./board { Board }
 import ./chooser { Chooser }
 import ./lesson { Lesson }
 
-const sample = part_solved(Recipe { grid: :twelve, difficulty: :gentle, number: 7 }, 8)
-
 pub view Home() {
+  live sample = part_solved(Recipe { grid: :twelve, difficulty: :gentle, number: 7 }, 8)
+
   <div class="hero">
     <div class="pitch">
       <h2 tabindex="-1" autofocus>"You can't see these pieces. " <em>"You can hear them."</em></h2>
@@ -19,7 +19,7 @@ pub view Home() {
       </p>
       <Chooser/>
     </div>
-    <div class="sample" inert><Board game={sample} singer={none} on.choose={}/></div>
+    <div class="sample" inert><Board game={@sample} singer={none} on.choose={}/></div>
   </div>
   <h2 class="sr-only">"What to listen for"</h2>
   <Lesson/>
