@@ -53,6 +53,18 @@ test "a key during a fit makes the join, and isn't passed on to the next piece" 
   expect said(tab).ends_with("In hand: Dove, edge 1. Nothing is nearby. 2 to go, after 1 try.")
 }
 
+test "E and Shift+E go round the open edges in opposite directions" {
+  tab = open_tab("/?puzzle=nine-gentle-1")
+  tab.click("Start listening")
+  while tab.count(css(".piece")) < 2 { press_keys(tab, "h up t escape") }
+  for (key, place) in [
+    ("e", "row 2, column 2."), ("e", "row 2, column 1."), ("shift+e", "row 2, column 2."),
+  ] {
+    tab.press(key)
+    expect said(tab).ends_with(place)
+  }
+}
+
 test "a key that's held down acts once" {
   tab = open_small_puzzle()
   tab.key_down("up")

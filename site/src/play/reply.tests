@@ -1,5 +1,7 @@
 import ../rules/game { join_one }
+import ../rules/maker
 import ../rules/puzzle { small_puzzle }
+import ../rules/recipe { Recipe }
 
 fn answer(edit game: Game, move: Move) -> Reply {
   make_move(edit game, move)
@@ -67,4 +69,19 @@ test "every move is answered in words or in sound, at every stage" (moves: List<
     reply = answer(edit game, move)
     expect not reply.words.is_empty() or not reply.score.is_empty()
   }
+}
+
+test "a miss is called close if it's out by no more than one for each step" {
+  game = Game(maker.make(Recipe { grid: :sixteen, difficulty: :virtuoso, number: 1 }))
+  open = EdgeId { cell: 0, side: :right }
+  var close_misses = 0
+  for held in game.grid().edges() {
+    distance = game.contacts(Pair { open, held }).sum(overlap => overlap.abs())
+    if distance == 0 { continue }
+    is_close = words.miss(game, Pair { open, held }).starts_with("No fit, but close.")
+    expect is_close == (distance <= 9)
+    if is_close { close_misses += 1 }
+  }
+
+  expect close_misses > 0
 }

@@ -87,3 +87,23 @@ test "the lamp gives the same heights to the eye and in words, and the score rem
   expect said(tab) == "Robin, edge 3." and tab.count(css(".rim")) == 0
   expect tab.texts(css(".progress")) == ["1 of 4 pieces · 0 tries, with the lamp"]
 }
+
+test "the bench shows the place to fill, the edge that faces it, and which step is which" {
+  tab = open_small_puzzle()
+  press_keys(tab, "up up t escape")
+  expect tab.texts(css(".name small")) == ["Open edge · row 1, column 2", "In your hand · tried"]
+  expect tab.texts(css(".dial .facing")) == ["3"]
+  kinds =
+    List.filled_by(5, step => tab.attribute(css(".mark:nth-child({step + 1})"), "class") else "")
+  for step, kind in ["gap", "smooth", "collision", "collision", "collision"] {
+    expect kinds[step].contains(kind)
+  }
+}
+
+test "the listening buttons play the held edge, and then both" {
+  tab = open_small_puzzle()
+  tab.click("Listen to the piece in your hand")
+  expect heard() == [69, 62, 69, 79, 64, 59]
+  tab.click("Hear both")
+  expect heard() == [69, 67, 69, 74, 79, 71, 69, 62, 69, 79, 64, 59]
+}

@@ -54,3 +54,9 @@ test "a miss is counted at the end, and a stray key doesn't cut off the tune" {
   wait(5s)
   expect tab.is_visible("You joined 4 pieces in 4 tries. It can be done in 3.")
 }
+
+test "a later join plays its own phrase" {
+  tab = open_small_puzzle()
+  press_keys(tab, "left up t escape down t escape")
+  expect melody() == [76, 64, 76, 71, 59, 69]
+}
