@@ -51,7 +51,7 @@ Only tested:
 
 - The maker succeeds for each of the 14,985 puzzles that can be chosen. The test makes them all.
 - The keys and buttons reach those rules, and the page plays the right notes for them: the open
-  edge from the right end, each phrase's melody, and the whole tune at the end.
+  edge in step with the held one, each phrase's melody, and the whole tune at the end.
 - Every move is answered in words or in sound, and unjoined shapes aren't drawn unless the lamp is lit.
 - The words, the drawings, saving, links, and two tabs at once.
 - The sound itself. test/sound.py records the built page in Chromium, and measures pitch, roughness

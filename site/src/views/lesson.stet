@@ -8,7 +8,7 @@ import ./outline { Point, profile, step_position }
 
 table Example | title: Str                       | caption: Str {
   edge        | "Bumps rise, hollows fall"       | "This edge climbs a bump and then drops into a hollow. A straight edge stays on one note."
-  answer      | "A partner sings it upside down" | "Where one goes up, the other goes down, by just as much."
+  answer      | "A partner sings it upside down" | "It has a hollow for each bump, so its melody falls just where the other one rises."
   misfit      | "A wrong edge is rough"          | "Try two edges together. A collision buzzes, and a gap flutters."
   fit         | "The right edge is smooth"       | "With no roughness from end to end, the two pieces join."
 }
