@@ -3,7 +3,7 @@
 //     Wren  Robin     Wren starts on the board. Robin joins it by edge 2, and then Dove by edge 4,
 //     Dove  Lark      and then Lark by edge 4.
 import json
-import test_tabs { BrowserTab, css, open_blank_tab, wait }
+import test_tabs { BrowserTab, css, open_blank_tab, open_tab, wait }
 import ./rules/game { Game }
 import ./rules/puzzle { small_puzzle }
 import ./sound/score { Score }
@@ -21,6 +21,19 @@ pub fn open_small_puzzle() -> BrowserTab {
   tab.store(:local, "game", json.encode(Game(small_puzzle())))
   tab.visit("/")
   tab
+}
+
+// Gentle no. 1, with Puffin on the board. Cardinal is in hand, and Magpie and Oriole come after it.
+pub fn start_first_puzzle() -> BrowserTab {
+  tab = open_tab("/?puzzle=four-gentle-1")
+  tab.click("Start listening")
+  tab
+}
+
+pub fn choose_setting(tab: BrowserTab, label: Str) {
+  tab.click("Sound and speech")
+  tab.click(label)
+  tab.click("Done")
 }
 
 pub fn press_keys(tab: BrowserTab, keys: Str) {

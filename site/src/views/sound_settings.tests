@@ -1,14 +1,8 @@
 import test_tabs { BrowserTab, css, wait }
-import ../helpers { QuietSpeaker, last_score, open_small_puzzle, press_keys, said }
+import ../helpers { QuietSpeaker, choose_setting, last_score, open_small_puzzle, press_keys, said }
 import ../sound/speaker { Speaker }
 
 with test_tabs, Speaker = QuietSpeaker {}
-
-fn choose(tab: BrowserTab, label: Str) {
-  tab.click("Sound and speech")
-  tab.click(label)
-  tab.click("Done")
-}
 
 fn spoken() -> List<Text> {
   Speaker.say.calls.map(call => call.args.words).filter(words => words != "")
@@ -28,7 +22,7 @@ test "the pace and the volume apply to the edges, and are remembered" {
 
 test "a melody waits for a screen reader, but only when there are words before it" {
   tab = open_small_puzzle()
-  choose(tab, "Wait for my screen reader before a melody")
+  choose_setting(tab, "Wait for my screen reader before a melody")
   tab.press("up")
   expect said(tab) == "Dove, edge 2."
   expect last_score()[0].notes.is_empty() and last_score()[0].wait_ms == 13 * 40
@@ -39,7 +33,7 @@ test "a melody waits for a screen reader, but only when there are words before i
 
 test "the page's own voice reads what the screen says, and Escape stops it" {
   tab = open_small_puzzle()
-  choose(tab, "Read messages aloud in this page's voice")
+  choose_setting(tab, "Read messages aloud in this page's voice")
   press_keys(tab, "up down t")
   wait(2s)
   expect spoken()[1..] == ["Dove, edge 2.", "Dove, edge 1.", said(tab)]
