@@ -4,6 +4,7 @@
 //     Dove  Lark      and then Lark by edge 4.
 import json
 import test_tabs { BrowserTab, css, open_blank_tab, open_tab, wait }
+import ./play/keys { commands }
 import ./rules/game { Game }
 import ./rules/puzzle { small_puzzle }
 import ./sound/score { Score }
@@ -57,4 +58,25 @@ pub fn play_to_the_end(tab: BrowserTab) {
     press_keys(tab, keys)
     wait(2s)
   }
+}
+
+pub fn saved_game(tab: BrowserTab) -> Game {
+  json.try_decode<Game>(tab.stored(:local, "game") else "") else panic("no game is saved")
+}
+
+// Takes hints and turns the piece until the next try will fit, unless the puzzle is complete.
+pub fn line_up_a_fit(tab: BrowserTab) {
+  loop {
+    game = saved_game(tab)
+    pair = game.pair() else return
+    if game.pair_fits(pair) { return }
+    press_keys(tab, "h up")
+  }
+}
+
+// Turns a generated number into one of the game's keys. The numbers are a step and one too many.
+pub fn any_key(number: u8) -> Text {
+  var names: List<Text> = ["1", "6"]
+  for command in commands { names.push("{command.keys}") }
+  names[Int(number) % names.size]
 }

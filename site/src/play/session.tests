@@ -1,6 +1,7 @@
 import test_tabs { BrowserTab, css, wait }
 import ../helpers {
-  QuietSpeaker, choose_setting, heard, last_score, press_keys, said, start_first_puzzle,
+  QuietSpeaker, any_key, choose_setting, heard, last_score, line_up_a_fit, press_keys, said,
+  start_first_puzzle,
 }
 import ../sound/preferences { Narration }
 import ../sound/speaker { Speaker }
@@ -116,4 +117,41 @@ test "a step under a finger sounds at once, even as it's named" {
   tab = start_with(each(Narration.screen_reader, :aloud))
   press_keys(tab, each(".", "l 1", "t 1"))
   expect said(tab).contains("Step 1") and heard().size == 1 and silence_ms() == 0
+}
+
+type Step = press(u8) | try_a_fit | try_as_it_is | pause(Pause)
+
+table Pause     | ms: Int {
+  within_a_try  | 400
+  past_a_try    | 1500
+  past_a_phrase | 15000
+}
+
+test "whatever is played, a melody waits just as long as the message that comes with it" (
+  narration: Narration,
+  steps: List<Step>,
+) {
+  tab = start_with(narration)
+  for step in steps {
+    if step == :try_a_fit { line_up_a_fit(tab) }
+    (last_words, plays) = (said(tab), Speaker.play.calls.size)
+    match step {
+      :press(number) => tab.press(any_key(number))
+      :try_a_fit | :try_as_it_is => tab.press("t")
+      :pause(pause) => wait(Duration.from_ms(pause.ms))
+    }
+
+    if tab.count(css("dialog")) > 0 { tab.click("Close") }
+    if Speaker.play.calls.size == plays or heard().is_empty() { continue }
+    speech_ms = said(tab).char_count() * narration.ms_per_letter
+    if heard().size == 1 {
+      expect silence_ms() == 0
+    } else if said(tab) != last_words {
+      expect silence_ms() == speech_ms
+      if narration == :aloud { expect Speaker.say.calls.last()?.args.words == said(tab) }
+    } else {
+      // Either the same words were said again, or none were.
+      expect silence_ms() == speech_ms or silence_ms() == 0
+    }
+  }
 }
