@@ -30,7 +30,10 @@ on the board. There are buttons for a mouse or a finger too, and either can be d
 | Escape, ? | Stop the sound, or show the help |
 
 With a screen reader, the keys work while the bench has the focus. Under "Sound and speech", melodies
-can be set to wait for it, or the page can read its messages aloud itself.
+can be set to wait for it, or the page can read its messages aloud itself. Either way, a melody that
+comes with a message waits for it, by 40 ms a character for a screen reader and 75 for the page's
+voice. That includes a join's phrase and the finished tune. Escape or another move drops music that's
+waiting, and a single step under a finger always sounds at once.
 
 ## The rules that it keeps
 
@@ -53,6 +56,7 @@ Only tested:
 - The keys and buttons reach those rules, and the page plays the right notes for them: the open
   edge in step with the held one, each phrase's melody, and the whole tune at the end.
 - Every move is answered in words or in sound, and unjoined shapes aren't drawn unless the lamp is lit.
+- No melody starts before its message has had its time. The test plays generated keys and pauses.
 - The words, the drawings, saving, links, and two tabs at once.
 - The sound itself. test/sound.py records the built page in Chromium, and measures pitch, roughness
   and clipping.
@@ -66,7 +70,8 @@ Not tried: a real screen reader, a real speech voice, a human ear, or any browse
 - Placing a piece is one join and one phrase, even if it closes two seams.
 - A miss or a hint counts once, however often it's repeated. The score says if the lamp was ever lit.
 - A try's verdict comes when its sound ends, or at once on the next key. If that try was a fit, the
-  key does nothing else, since it was meant for a piece that's no longer in hand.
+  key does nothing else, since it was meant for a piece that's no longer in hand. If it missed and
+  the key has no words of its own, as F hasn't, the verdict is the message that its melody waits for.
 - One puzzle is saved in the browser, and every tab shows that one.
 
 ## The code

@@ -23,17 +23,25 @@ pub type Move =
   | ask_board
   | hear_tune
 
-// `lane` is the edge that the reply leaves under the player's finger, if it changes that.
-pub data Reply { words: Text = "", score: Score = [], lane: Lane? = none }
+pub data Reply {
+  words: Text = "",
+  score: Score = [],
+  // The edge that the reply leaves under the player's finger, if it changes that.
+  lane: Lane? = none,
+  // A step under a finger isn't a melody, so it doesn't wait for its words.
+  is_one_step: Bool = false,
+}
 
-// A reply without words leaves the last message showing, so it needs no preface.
-pub fn Reply.after(take self, preface: Str) -> Reply {
-  if @words.is_empty() { self } else { Reply { ..self, words: preface + @words } }
+// `miss` is the verdict of a try that the move cut short, if there was one. A reply without words
+// of its own gives that in full.
+pub fn Reply.after(take self, miss: Str) -> Reply {
+  if miss.is_empty() { return self }
+  Reply { ..self, words: if @words.is_empty() { miss } else { "No fit. {@words}" } }
 }
 
 pub fn Reply.with_time_to_speak(take self, ms_per_letter: Int) -> Reply {
   wait_ms = @words.char_count() * ms_per_letter
-  if wait_ms == 0 or @score.is_empty() { return self }
+  if wait_ms == 0 or @score.is_empty() or @is_one_step { return self }
   var score: Score = [rest(wait_ms)]
   score.extend(@score)
   Reply { ..self, score }
@@ -111,7 +119,7 @@ pub fn touch(game: Game, wanted: Lane, step: Int, pace: Pace) -> Reply {
   beat = steps.get(step) else return Reply { words: "These edges have {steps.size} steps." }
   if lane == :together {
     contact = words.contact(game.contacts(pair)[step])
-    return Reply { words: "Step {step + 1}, {contact}.", score: [beat], lane }
+    return Reply { words: "Step {step + 1}, {contact}.", score: [beat], lane, is_one_step: true }
   }
 
   height = words.height(heights_along(game, pair, lane)[step])
@@ -119,6 +127,7 @@ pub fn touch(game: Game, wanted: Lane, step: Int, pace: Pace) -> Reply {
     words: if game.lamp == :lit { "Step {step + 1}, height {height}." } else { "" },
     score: [beat],
     lane,
+    is_one_step: true,
   }
 }
 

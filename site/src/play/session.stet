@@ -39,10 +39,9 @@ fn catch_up() {
 }
 
 pub fn make(move: Move) {
-  preface = cut_try_short() else return
+  miss = cut_try_short() else return
   @saved.change(it => make_move(edit it, move))
-  reply = reply_to(move, @game, @pace).after(preface)
-  present(reply.with_time_to_speak(preferences.chosen.narration.ms_per_letter))
+  present(reply_to(move, @game, @pace).after(miss))
 }
 
 // Sounds one step. Without `on_lane`, that's a step of the edge that was heard last.
@@ -62,10 +61,10 @@ pub fn slide_finger(direction: Direction) {
 }
 
 fn put_finger(step: Int, on_lane: Lane?, default_words: Str) {
-  preface = cut_try_short() else return
+  miss = cut_try_short() else return
   var reply = touch(@game, on_lane else @lane, step, @pace)
   if reply.words.is_empty() { reply.words = default_words }
-  present(reply.after(preface))
+  present(reply.after(miss))
   if not reply.score.is_empty() { @finger = step }
 }
 
@@ -113,12 +112,13 @@ fn finish_try() {
   if was_tried { present(verdict(@game, pair)) }
 }
 
-// A move that's made during a try gets its verdict at once. This returns the words to put before
-// the move's own, or none unless the try missed, since the move was meant for a piece that's gone.
+// A move that's made during a try gets its verdict at once. This returns the verdict's words if
+// the try missed, and otherwise none, since the move was meant for a piece that's gone. With no try
+// under way, there are no words.
 fn cut_try_short() -> Text? {
   pair = @pressed else return ""
   finish_try()
-  if @game.misses.has(pair) { "No fit. " } else { none }
+  if @game.misses.has(pair) { words.miss(@game, pair) } else { none }
 }
 
 fn present(reply: Reply) {
@@ -129,7 +129,7 @@ fn present(reply: Reply) {
   }
 
   player.speak(reply.words)
-  player.play(reply.score)
+  player.play(reply.with_time_to_speak(preferences.chosen.narration.ms_per_letter).score)
 }
 
 fn show(sentence: Str) {

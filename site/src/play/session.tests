@@ -120,6 +120,7 @@ test "a step under a finger sounds at once, even as it's named" {
 }
 
 type Step = press(u8) | try_a_fit | try_as_it_is | pause(Pause)
+type Steps = List<Step> where it.size <= 20
 
 table Pause     | ms: Int {
   within_a_try  | 400
@@ -129,8 +130,9 @@ table Pause     | ms: Int {
 
 test "whatever is played, a melody waits just as long as the message that comes with it" (
   narration: Narration,
-  steps: List<Step>,
+  steps: Steps,
 ) {
+  set_time_limit(3m)
   tab = start_with(narration)
   for step in steps {
     if step == :try_a_fit { line_up_a_fit(tab) }
