@@ -1,0 +1,86 @@
+// Where the focus is after a move.
+import test_tabs { BrowserTab, css, open_tab, wait }
+import ../helpers { QuietSpeaker, press_keys, start_first_puzzle }
+import ../sound/speaker { Speaker }
+
+with test_tabs, Speaker = QuietSpeaker {}
+
+fn is_on_piece_in_box(tab: BrowserTab, bird: Str) -> Bool {
+  tab.is_focused(css(".panel:not(.nearby) .tile", text: bird))
+}
+
+fn is_on_piece_nearby(tab: BrowserTab, bird: Str) -> Bool {
+  tab.is_focused(css(".nearby .tile", text: bird))
+}
+
+fn is_on_bench(tab: BrowserTab) -> Bool { tab.is_focused(css("#bench")) }
+fn is_on_closing_heading(tab: BrowserTab) -> Bool { tab.is_focused(css(".finale h2")) }
+
+// Cardinal is the last piece, and the next try joins it.
+fn reach_the_last_try() -> BrowserTab {
+  tab = start_first_puzzle()
+  press_keys(tab, "right up up up t escape t escape up up")
+  tab
+}
+
+test "the focus follows a piece to Nearby, and back to the box" {
+  tab = start_first_puzzle()
+  tab.focus("Magpie, edge 1")
+  press_keys(tab, "enter k")
+  expect is_on_piece_nearby(tab, "Magpie")
+  tab.press("k")
+  expect is_on_piece_in_box(tab, "Magpie")
+}
+
+test "the focus stays on its piece when another one moves" {
+  tab = start_first_puzzle()
+  tab.focus("Oriole, edge 1")
+  tab.press("k")
+  expect tab.texts(css(".nearby .tile")) == ["Cardinal"] and is_on_piece_in_box(tab, "Oriole")
+}
+
+test "the focus goes from a piece that's joined to the bench, however the verdict comes" {
+  tab = start_first_puzzle()
+  tab.focus("Magpie, edge 1")
+  press_keys(tab, "enter up up up t")
+  expect is_on_piece_in_box(tab, "Magpie")
+  press_keys(tab, each("", "escape", "k", "enter", "? escape"))
+  wait(2s)
+  expect tab.count(css(".piece")) == 2 and is_on_bench(tab)
+}
+
+test "the last join takes the focus from whatever it removes to the closing heading" {
+  tab = reach_the_last_try()
+  tab.focus(each("Cardinal, edge 3", "Try together", "Play it so far", css("#bench")))
+  press_keys(tab, each("t", "t escape", "t ? escape"))
+  wait(2s)
+  expect is_on_closing_heading(tab)
+  tab.reload()
+  expect is_on_closing_heading(tab)
+}
+
+test "the last join leaves the focus on a button that's still there" {
+  tab = reach_the_last_try()
+  button = each("Where am I?", "Share")
+  tab.press_in(button, "t")
+  wait(2s)
+  expect tab.is_visible("The dawn chorus is complete") and tab.is_focused(button)
+}
+
+test "the focus is kept when it's another tab that moves the piece" {
+  tab = start_first_puzzle()
+  tab.focus("Magpie, edge 1")
+  other = open_tab("/")
+  press_keys(other, "right k")
+  wait(1s)
+  expect is_on_piece_nearby(tab, "Magpie")
+  press_keys(other, "up up up t")
+  wait(2s)
+  expect is_on_bench(tab)
+}
+
+test "a click on the board, which can't take the focus, leaves it on the bench" {
+  tab = start_first_puzzle()
+  tab.click(css(".open-edge:not(.chosen) .ribbon"))
+  expect is_on_bench(tab)
+}
