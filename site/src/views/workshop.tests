@@ -1,6 +1,8 @@
 // Where the focus is after a move.
 import test_tabs { BrowserTab, css, open_tab, wait }
-import ../helpers { QuietSpeaker, press_keys, start_first_puzzle }
+import ../helpers {
+  QuietSpeaker, any_key, line_up_a_fit, press_keys, saved_game, start_first_puzzle,
+}
 import ../sound/speaker { Speaker }
 
 with test_tabs, Speaker = QuietSpeaker {}
@@ -83,4 +85,57 @@ test "a click on the board, which can't take the focus, leaves it on the bench" 
   tab = start_first_puzzle()
   tab.click(css(".open-edge:not(.chosen) .ribbon"))
   expect is_on_bench(tab)
+}
+
+// Places for the focus: the pieces, things that go with the last join, and things that stay.
+type Place = cardinal | magpie | oriole | bench | turn | play_so_far | where_am_i | share
+
+fn target_of(place: Place) -> Text {
+  match place {
+    :cardinal => css(".tile", text: "Cardinal")
+    :magpie => css(".tile", text: "Magpie")
+    :oriole => css(".tile", text: "Oriole")
+    :bench => css("#bench")
+    :turn => "Turn"
+    :play_so_far => "Play it so far"
+    :where_am_i => "Where am I?"
+    :share => "Share"
+  }
+}
+
+type Step = go_to(Place) | press(u8) | keep | try_a_fit | pause | keep_in_other_tab
+type Steps = List<Step> where it.size <= 20
+
+test "whatever is played, the focus stays on a thing for as long as that's on the page" (
+  first: Place,
+  steps: Steps,
+) {
+  set_time_limit(3m)
+  tab = start_first_puzzle()
+  other = open_tab("/")
+  var target = target_of(first)
+  tab.focus(target)
+  for step in steps {
+    match step {
+      :go_to(place) => if tab.count(target_of(place)) > 0 {
+        target = target_of(place)
+        tab.focus(target)
+      }
+      :press(number) => tab.press(any_key(number))
+      :keep => tab.press("k")
+      :try_a_fit => {
+        line_up_a_fit(tab)
+        tab.press("t")
+      }
+      :pause => wait(2s)
+      :keep_in_other_tab => other.press("k")
+    }
+
+    if tab.count(css("dialog")) > 0 { tab.press("escape") }
+    if tab.count(target) == 0 {
+      target = css(if saved_game(tab).is_complete() { ".finale h2" } else { "#bench" })
+    }
+
+    expect tab.is_focused(target)
+  }
 }
