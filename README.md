@@ -35,6 +35,10 @@ comes with a message waits for it, by 40 ms a character for a screen reader and 
 voice. That includes a join's phrase and the finished tune. Escape or another move drops music that's
 waiting, and a single step under a finger always sounds at once.
 
+The focus follows a piece between the box and nearby. If a move removes what had the focus, or nothing
+had it, it goes to the bench, or to the closing heading once the puzzle is complete. Otherwise it
+stays where it is, even at the last join.
+
 ## The rules that it keeps
 
 Proved:
@@ -56,7 +60,8 @@ Only tested:
 - The keys and buttons reach those rules, and the page plays the right notes for them: the open
   edge in step with the held one, each phrase's melody, and the whole tune at the end.
 - Every move is answered in words or in sound, and unjoined shapes aren't drawn unless the lamp is lit.
-- No melody starts before its message has had its time. The test plays generated keys and pauses.
+- A melody waits for its message, if that's been asked for, and no move leaves the page with nothing
+  in focus. Both are tested on generated keys and pauses.
 - The words, the drawings, saving, links, and two tabs at once.
 - The sound itself. test/sound.py records the built page in Chromium, and measures pitch, roughness
   and clipping.

@@ -6,6 +6,7 @@ import ../rules/recipe { Recipe, first_recipe }
 import ../sound/player
 import ../sound/preferences
 import ../sound/score { Lane, length_of }
+import ./focus
 import ./reply { Move, Reply, make_move, reply_to, steps_of, touch, verdict }
 import ./words
 
@@ -36,6 +37,7 @@ pub fn greet() { present(Reply { words: words.greeting(@game), lane: :open }) }
 fn catch_up() {
   @pressed = none
   show(words.greeting(@game))
+  focus.keep()
 }
 
 pub fn make(move: Move) {
@@ -130,6 +132,7 @@ fn present(reply: Reply) {
 
   player.speak(reply.words)
   player.play(reply.with_time_to_speak(preferences.chosen.narration.ms_per_letter).score)
+  focus.keep()
 }
 
 fn show(sentence: Str) {

@@ -3,6 +3,7 @@ import browser
 import router
 import widgets/dialog
 import ../rules/recipe { Recipe }
+import ./focus
 import ./session
 
 pub type Screen = home | workshop
@@ -28,6 +29,9 @@ pub fn open(popup: Popup) {
 pub fn close_popup() {
   session.step_away()
   @popup = none
+
+  // What had the focus before the dialog may have been joined since.
+  focus.keep()
 }
 
 pub fn go_home() {

@@ -1,5 +1,6 @@
 // Takes the bench's place when the last piece is in.
 import icons { Icon }
+import ../play/focus
 import ../play/visit
 import ../play/words
 import ../rules/game { Game }
@@ -9,7 +10,7 @@ pub view Finale(game: Game) {
   live fewest = game.grid().size() - 1
 
   <div class="finale">
-    <h2 tabindex="-1" autofocus>"The dawn chorus is complete"</h2>
+    <h2 id="finale" tabindex="-1" on.mount={focus.keep()}>"The dawn chorus is complete"</h2>
     <p>
       "You joined {game.grid().size()} pieces in {words.tally(game)}. "
       if game.tries() == @fewest { "Not one try missed." } else { "It can be done in {@fewest}." }

@@ -34,7 +34,9 @@ view Pieces(game: Game, are_nearby: Bool, children: view()) {
     <ul>
       for piece in pieces {
         <li>
+          // The id is the same in both lists, so the focus follows a piece from one to the other.
           <button
+            id="piece-{game.bird(piece.cell).name}"
             type="button"
             class="plain tile"
             aria-label={words.loose_piece(game, piece)}

@@ -1,7 +1,7 @@
 // Where the focus is after a move.
 import test_tabs { BrowserTab, css, open_tab, wait }
 import ../helpers {
-  QuietSpeaker, any_key, line_up_a_fit, press_keys, saved_game, start_first_puzzle,
+  QuietSpeaker, any_key, line_up_a_fit, press_keys, said, saved_game, start_first_puzzle,
 }
 import ../sound/speaker { Speaker }
 
@@ -81,10 +81,29 @@ test "the focus is kept when it's another tab that moves the piece" {
   expect is_on_bench(tab)
 }
 
+fn click_the_edge_below_puffin(tab: BrowserTab) {
+  tab.point_at(css(".board"), 50.0, 100.0)
+  tab.pointer_down()
+  tab.pointer_up()
+  expect said(tab) == "Below Puffin, row 2, column 1."
+}
+
 test "a click on the board, which can't take the focus, leaves it on the bench" {
   tab = start_first_puzzle()
-  tab.click(css(".open-edge:not(.chosen) .ribbon"))
+  click_the_edge_below_puffin(tab)
   expect is_on_bench(tab)
+}
+
+test "a tap on the board doesn't scroll a phone back to the bench" {
+  tab = start_first_puzzle()
+  tab.resize(340, 500)
+  tab.focus("Where am I?")
+  board = tab.bounding_box(css(".board"))
+  click_the_edge_below_puffin(tab)
+  expect is_on_bench(tab)
+
+  // The message above has got shorter, and the browser makes up for that in whole pixels.
+  expect (tab.bounding_box(css(".board")).y - board.y).abs() < 1.0
 }
 
 // Places for the focus: the pieces, things that go with the last join, and things that stay.
