@@ -132,7 +132,6 @@ test "whatever is played, a melody waits just as long as the message that comes 
   narration: Narration,
   steps: Steps,
 ) {
-  set_time_limit(3m)
   tab = start_with(narration)
   for step in steps {
     if step == :try_a_fit { line_up_a_fit(tab) }

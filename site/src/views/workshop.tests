@@ -129,7 +129,6 @@ test "whatever is played, the focus stays on a thing for as long as that's on th
   first: Place,
   steps: Steps,
 ) {
-  set_time_limit(3m)
   tab = start_first_puzzle()
   other = open_tab("/")
   var target = target_of(first)
