@@ -1,5 +1,8 @@
 import test_tabs { BrowserTab, css, open_blank_tab, open_tab, wait }
-import ../helpers { QuietSpeaker, heard, open_small_puzzle, play_to_the_end, press_keys, said }
+import ../helpers {
+  QuietSpeaker, heard, open_small_puzzle, play_to_the_end, press_keys, said, saved_game,
+}
+import ../rules/maker { linked_puzzle }
 import ../sound/speaker { Speaker }
 
 with test_tabs, Speaker = QuietSpeaker {}
@@ -38,6 +41,14 @@ test "a friend who opens the link hears the same pieces" {
   friend.click("Start listening")
   friend.press("b")
   expect heard() == mine and puzzle_title(friend) == puzzle_title(tab)
+}
+
+// The maker's own tests pin its native build, and the page runs it as JavaScript.
+test "a link opens the very pieces that the maker's tests pin" {
+  code = "{each("four", "sixteen")}-{each("gentle", "keen", "virtuoso")}-{each(1, 999)}"
+  tab = open_tab("/?puzzle={code}")
+  tab.click("Start listening")
+  expect saved_game(tab).puzzle == linked_puzzle(code)
 }
 
 test "a link doesn't replace a puzzle that's under way without asking" {
