@@ -1,5 +1,8 @@
 // Cuts a puzzle from a recipe. Each seam is drawn at random, and drawn again for as long as it
 // would make a false partner that differs too little.
+//
+// A link has to give the same pieces for good. So this draws only by `below`, `float` and `sample`,
+// whose results the generator promises to keep from one release of Stet to the next.
 import random { Rng }
 import ./birds { Bird }
 import ./edge { Edge, Height, answer_to, misfit, tallest }
@@ -49,9 +52,10 @@ fn straight_edge(difficulty: Difficulty) -> Edge { List.filled(difficulty.steps,
 
 // `cut` has both edges of each seam so far.
 fn new_seam(difficulty: Difficulty, cut: [Edge], edit rng: Rng) -> Edge {
-  is_lookalike = rng.chance(lookalike_chance(difficulty))
+  is_lookalike = rng.float() < lookalike_chance(difficulty)
   for _ in 0..draws_per_seam {
-    seam = match rng.choice(cut) {
+    chosen = if cut.is_empty() { none } else { cut[rng.below(cut.size)] }
+    seam = match chosen {
       some(original) if is_lookalike => nudged(original, difficulty.margin, edit rng)
       else => random_edge(difficulty.steps, edit rng)
     }
@@ -65,7 +69,8 @@ fn new_seam(difficulty: Difficulty, cut: [Edge], edit rng: Rng) -> Edge {
 fn random_edge(steps: Int, edit rng: Rng) -> Edge {
   var edge = Edge(), height = 0
   for _ in 0..steps {
-    height = rng.between(max(height - widest_leap, -tallest), min(height + widest_leap, tallest))
+    (low, high) = (max(height - widest_leap, -tallest), min(height + widest_leap, tallest))
+    height = low + rng.below(high - low + 1)
     edge.push(height)
   }
 
