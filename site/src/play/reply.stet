@@ -48,9 +48,11 @@ pub fn Reply.with_time_to_speak(take self, ms_per_letter: Int) -> Reply {
 }
 
 pub fn make_move(edit game: Game, move: Move) {
-  // Only a try can put a piece on the board, or count against the player.
+  // Only a try can put a piece on the board or miss. A hint or the lamp has to be asked for.
   claim game.joins == old game.joins and game.misses == old game.misses
   claim game.puzzle == old game.puzzle
+  claim move == :hint or game.hinted == old game.hinted
+  claim move == :switch_lamp or game.lamp == old game.lamp
   claim if move is :pick_up(cell) and not game.is_placed(cell) { game.held()?.cell == cell }
 
   match move {

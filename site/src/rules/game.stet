@@ -48,6 +48,15 @@ pub type Game {
   claim every later in 0..@joins.size {
     every earlier in 0..later { @joins[earlier].held.cell != @joins[later].held.cell }
   }
+  // allow(slow-guard): A puzzle has at most 16 pieces.
+  claim every cell in 1..@puzzle.pieces.size {
+    is_loose(@loose, cell) or @joins.any(join => join.held.cell == cell)
+  }
+  // The picture grows from its corner: a piece only joins one that's on the board already.
+  // allow(slow-guard): A puzzle has at most 16 pieces.
+  claim every join in @joins {
+    arrival(@joins, join.open.cell) < arrival(@joins, join.held.cell)
+  }
   // Every join is an exact fit, and puts its piece in the right place, the right way up.
   claim every join in @joins {
     join.open.cell < @puzzle.recipe.grid.size()
@@ -56,11 +65,32 @@ pub type Game {
   }
   // The player is never stuck: until the end, there's an open edge whose partner is loose.
   claim @loose.is_empty() or (@hand < @loose.size and is_open(@puzzle.recipe.grid, @loose, @open))
+  // Each miss and each hint is counted once, and is about pieces that were there to be tried.
+  // allow(slow-guard): A puzzle has at most 16 pieces.
+  claim every miss in @misses { could_have_missed(@puzzle, @joins, miss) }
+  // allow(slow-guard): There are under 1,500 pairs to miss.
+  claim every later in 0..@misses.size {
+    every earlier in 0..later { @misses[earlier] != @misses[later] }
+  }
+  claim every cell in @hinted { 0 < cell < @puzzle.pieces.size }
+  // allow(slow-guard): A puzzle has at most 16 pieces.
+  claim every later in 0..@hinted.size {
+    every earlier in 0..later { @hinted[earlier] != @hinted[later] }
+  }
+  // No move changes the puzzle, or takes back a join, a miss, a hint or the lighting of the lamp.
+  claim every method {
+    @puzzle == old @puzzle
+      and (old @joins).is_prefix_of(@joins)
+      and (old @misses).is_prefix_of(@misses)
+      and (old @hinted).is_prefix_of(@hinted)
+      and (@lamp != :never_lit or old @lamp == :never_lit)
+  }
 
 pub Game is Json
 
 pub fn Game.new(take puzzle: Puzzle) -> Game {
   claim result.puzzle == puzzle and result.joins.is_empty() and result.tries() == 0
+  claim result.hinted.is_empty() and result.lamp == :never_lit
 
   var loose = List.filled_by(puzzle.pieces.size - 1, index => Loose { cell: index + 1 })
 
@@ -75,6 +105,26 @@ fn is_open(grid: Grid, loose: [Loose], edge: EdgeId) -> Bool {
   if edge.cell >= grid.size() or is_loose(loose, edge.cell) { return false }
   partner = grid.partner(edge) else return false
   is_loose(loose, partner.cell)
+}
+
+// How many joins had been made when a piece was first on the board. A loose one comes after all.
+fn arrival(joins: [Pair], cell: Int) -> Int {
+  if cell == 0 {
+    0
+  } else {
+    1 + (joins.find_where(join => join.held.cell == cell) else joins.size)
+  }
+}
+
+// The edges aren't partners, and there was a time when the one was open and the other was loose.
+fn could_have_missed(puzzle: Puzzle, joins: [Pair], pair: Pair) -> Bool {
+  grid = puzzle.recipe.grid
+  if pair.open.cell >= grid.size() or pair.held.cell >= grid.size() { return false }
+  partner = grid.partner(pair.open) else return false
+  opened = arrival(joins, pair.open.cell)
+  pair.held != partner
+    and opened < arrival(joins, partner.cell)
+    and opened < arrival(joins, pair.held.cell)
 }
 
 // The first empty place has a piece on its left, unless it begins a row, and then it has one above.
@@ -143,8 +193,15 @@ pub fn Game.try_together(edit self) {
   claim match old @pair() {
     none => identical(self, old self)
     some(pair) if old @pair_fits(pair) => @joins == old @joins + [pair] and @misses == old @misses
-    some(pair) => identical(self, Game { ..old self, misses: @misses }) and @misses.has(pair)
+    some(pair) if (old @misses).has(pair) => identical(self, old self)
+    some(pair) =>
+      identical(self, Game { ..old self, misses: @misses }) and @misses == old @misses + [pair]
   }
+
+  claim @hinted == old @hinted and @lamp == old @lamp
+
+  // The other pieces stay as they were left.
+  claim every piece in old @loose { @loose.has(piece) or piece == old @held() }
 
   pair = @pair() else return
   if not @pair_fits(pair) {
@@ -210,6 +267,11 @@ pub fn Game.choose_next_open_edge(edit self, direction: Direction) {
 // Picks up the piece that belongs at the open edge, and leaves the player to find its right edge.
 pub fn Game.take_hint(edit self) {
   claim if @pair() is some(pair) { @grid().partner(pair.open)?.cell == pair.held.cell }
+  claim identical(self, Game { ..old self, hand: @hand, hinted: @hinted })
+  claim match @held() {
+    some(piece) if not (old @hinted).has(piece.cell) => @hinted == old @hinted + [piece.cell]
+    else => @hinted == old @hinted
+  }
 
   if @is_complete() { return }
   partner = @grid().partner(@open) else panic("an open edge has no partner")
@@ -218,6 +280,11 @@ pub fn Game.take_hint(edit self) {
 }
 
 pub fn Game.switch_lamp(edit self) {
+  claim identical(self, Game { ..old self, lamp: @lamp })
+  claim if not @is_complete() {
+    (@lamp == :lit) != (old @lamp == :lit) and @lamp != :never_lit
+  }
+
   if @is_complete() { return }
   @lamp = if @lamp == :lit { :put_out } else { :lit }
 }

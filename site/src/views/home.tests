@@ -95,6 +95,15 @@ test "a bad link, or a save that's been tampered with, leads to the first screen
   expect tab.is_visible("Start listening") and not tab.is_visible("Back to my puzzle")
 }
 
+test "a save with a miss at a piece that isn't there, or a doubled hint, isn't counted" {
+  tab = open_small_puzzle()
+  miss = `"misses":[{"open":{"cell":0,"side":"right"},"held":{"cell":15,"side":"top"}}]`
+  (honest, forged) = each((`"misses":[]`, miss), (`"hinted":[]`, `"hinted":[1,1]`))
+  tab.store(:local, "game", (tab.stored(:local, "game") else "").replace(honest, forged))
+  tab.reload()
+  expect tab.is_visible("Start listening") and tab.count(css(".progress")) == 0
+}
+
 test "the puzzle can be played when nothing can be saved" {
   tab = open_blank_tab()
   tab.set_storage_full(true)
