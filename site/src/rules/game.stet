@@ -149,6 +149,9 @@ pub fn Game.bird(self, cell: Cell) -> Bird {
 
 // The pieces on the board, in the order that they got there.
 pub fn Game.placed(self) -> List<Cell> {
+  claim result.size == @puzzle.pieces.size - @loose.size
+  claim every cell in 0..@puzzle.pieces.size { result.has(cell) == not is_loose(@loose, cell) }
+
   var cells: List<Cell> = [0]
   for join in @joins { cells.push(join.held.cell) }
   cells
@@ -158,12 +161,23 @@ pub fn Game.placed(self) -> List<Cell> {
 pub fn Game.tries(self) -> Int { @joins.size + @misses.size }
 
 pub fn Game.open_edges(self) -> List<EdgeId> {
+  claim every edge: EdgeId {
+    result.has(edge)
+      == (edge.cell < @puzzle.pieces.size
+        and @is_placed(edge.cell)
+        and @grid().partner(edge) is some(partner)
+        and not @is_placed(partner.cell))
+  }
+
   @grid().edges().filter(edge => is_open(@grid(), @loose, edge))
 }
 
 // The two edges that face each other now.
 pub fn Game.pair(self) -> Pair? {
   claim (result is none) == @is_complete()
+  claim if result is some(pair) {
+    pair.open == @open and @open_edges().has(pair.open) and pair.held.cell == @held()?.cell
+  }
 
   piece = try @held()
   first_side = @puzzle.pieces[piece.cell].first_side
@@ -200,6 +214,11 @@ pub fn Game.try_together(edit self) {
 
   claim @hinted == old @hinted and @lamp == old @lamp
 
+  // It goes by shape, and yet never refuses the right edge or takes a wrong one.
+  claim if old @pair() is some(pair) {
+    @joins.has(pair) == (@grid().partner(pair.open) == pair.held)
+  }
+
   // The other pieces stay as they were left.
   claim every piece in old @loose { @loose.has(piece) or piece == old @held() }
 
@@ -225,6 +244,11 @@ pub fn Game.turn(edit self, direction: Direction) {
         == (Int(before.held.side) + (if direction == :forward { 1 } else { 3 })) % 4
   }
 
+  claim identical(self, Game { ..old self, loose: @loose })
+  claim if old @held() is some(piece) {
+    @loose == (old @loose).with_item_at(@hand, Loose { ..piece, turns: @loose[@hand].turns })
+  }
+
   if @is_complete() { return }
   @loose[@hand].turns = step_round(@loose[@hand].turns, direction, 4)
 }
@@ -234,19 +258,51 @@ pub fn Game.pick_up(edit self, cell: Cell) {
 }
 
 pub fn Game.pick_up_next(edit self, direction: Direction) {
+  // Either arrow goes round all of the loose pieces.
+  claim identical(self, Game { ..old self, hand: @hand })
+  claim if not @is_complete() {
+    @hand == (old @hand + (if direction == :forward { 1 } else { @loose.size - 1 })) % @loose.size
+  }
+
   if @is_complete() { return }
   @hand = step_round(@hand, direction, @loose.size)
 }
 
 // Keeps the held piece nearby, or puts it back in the box if it's there already.
 pub fn Game.keep_or_put_back(edit self) {
+  claim identical(self, Game { ..old self, loose: @loose })
+  claim if old @held() is some(piece) {
+    @loose == (old @loose).with_item_at(@hand, Loose { ..piece, is_nearby: not piece.is_nearby })
+  }
+
   if @is_complete() { return }
   @loose[@hand].is_nearby = not @loose[@hand].is_nearby
 }
 
 pub fn Game.pick_up_next_nearby(edit self) {
+  claim identical(self, Game { ..old self, hand: @hand })
+  claim if any index, piece in @loose { piece.is_nearby and index != old @hand } {
+    @hand != old @hand and @loose[@hand].is_nearby
+  } else {
+    @hand == old @hand
+  }
+
   for distance in 1..@loose.size {
+    invariant @hand == old @hand
+    invariant every passed, piece in @loose {
+      if @hand < passed < @hand + distance or passed + @loose.size < @hand + distance {
+        not piece.is_nearby
+      }
+    }
+
     index = (@hand + distance) % @loose.size
+    prove index
+      == if @hand + distance < @loose.size {
+        @hand + distance
+      } else {
+        @hand + distance - @loose.size
+      }
+
     if @loose[index].is_nearby {
       @hand = index
       return
@@ -255,6 +311,9 @@ pub fn Game.pick_up_next_nearby(edit self) {
 }
 
 pub fn Game.choose_open_edge(edit self, edge: EdgeId) {
+  claim identical(self, Game { ..old self, open: @open })
+  claim @open == if @open_edges().has(edge) { edge } else { old @open }
+
   if is_open(@grid(), @loose, edge) { @open = edge }
 }
 
@@ -287,6 +346,29 @@ pub fn Game.switch_lamp(edit self) {
 
   if @is_complete() { return }
   @lamp = if @lamp == :lit { :put_out } else { :lit }
+}
+
+// No game is a dead end. A hint and at most three turns always lead to a join.
+pub fn can_always_go_on(edit game: Game) -> Bool {
+  claim result
+
+  joins = game.joins.size
+  game.take_hint()
+  hinted = game.pair() else return game.is_complete()
+  right = game.grid().partner(hinted.open) else return false
+  turns = (Int(right.side) + 4 - Int(hinted.held.side)) % 4
+  for done in 0..turns {
+    invariant game.joins.size == joins and game.grid().partner(hinted.open) == right
+    invariant game.pair() is some(pair)
+      and pair.open == hinted.open
+      and pair.held.cell == right.cell
+      and Int(pair.held.side) == (Int(hinted.held.side) + done) % 4
+
+    game.turn(:forward)
+  }
+
+  game.try_together()
+  game.joins.size == joins + 1
 }
 
 // The next of `count` positions round a circle.

@@ -11,6 +11,12 @@ pub table Difficulty | title: Str | steps: Int | margin: Int {
 
 pub Difficulty is Json
 
+// A puzzle's claims read their margin from that table, so this holds it to what players are told.
+pub proof fn margins_are_as_promised() {
+  claim Difficulty.gentle.margin == 7 and Difficulty.keen.margin == 5
+  claim Difficulty.virtuoso.margin == 2
+}
+
 pub const last_number = 999
 
 pub type Number = Int where 1 <= it <= last_number, "Choose a number from 1 to 999."
