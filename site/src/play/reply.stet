@@ -1,8 +1,10 @@
 // What each of the player's moves does to the game, and the words and sounds that answer it.
-import ../rules/edge { Edge }
+import ../rules/edge { Edge, Height }
 import ../rules/game { Direction, Game, Pair }
 import ../rules/grid { Cell, EdgeId }
-import ../sound/score { Lane, Pace, Score, lead_in, press, rest, trace }
+import ../sound/score {
+  Beat, Lane, Pace, Score, lead_in, level_pitch, press, rest, sings, sounds_contact, trace,
+}
 import ../sound/tune
 import ./words
 
@@ -69,8 +71,54 @@ pub fn make_move(edit game: Game, move: Move) {
   }
 }
 
+// The beat is one step of the seam, counted along the held edge. This reads the puzzle for itself.
+spec fn is_step(beat: Beat, game: Game, pair: Pair, lane: Lane, step: Int) -> Bool {
+  (held, open) = (game.puzzle.edge(pair.held), game.puzzle.edge(pair.open))
+  0 <= step < held.size
+    and held.size == open.size
+    and beat.spot == :step(lane, step)
+    and match lane {
+      :held => sings(beat, held[step])
+      :open => sings(beat, open[open.size - 1 - step])
+      :together => sounds_contact(beat, held[step] + open[open.size - 1 - step])
+    }
+}
+
+// The level note, and then every step of one edge in order.
+spec fn is_melody(score: [Beat], game: Game, pair: Pair, lane: Lane) -> Bool {
+  score.size == 1 + game.puzzle.recipe.difficulty.steps
+    and sings(score[0], 0)
+    and every at in 1..score.size { is_step(score[at], game, pair, lane, at - 1) }
+}
+
+// The open edge, a rest, and the held edge.
+spec fn is_both_melodies(score: [Beat], game: Game, pair: Pair) -> Bool {
+  middle = 1 + game.puzzle.recipe.difficulty.steps
+  score.size > middle
+    and is_melody(score[..middle], game, pair, :open)
+    and score[middle].notes.is_empty()
+    and is_melody(score[middle + 1..], game, pair, :held)
+}
+
 // `game` is as the move has left it.
 pub fn reply_to(move: Move, game: Game, pace: Pace) -> Reply {
+  // Each move plays the edge that it's about, and leaves that edge under the finger.
+  claim match (move, game.pair()) {
+    (:hear_tune, _) => result.score == tune.whole_tune(game)
+    (_, none) | (:ask_where | :ask_board | :switch_lamp | :keep_or_put_back, _) =>
+      result.score.is_empty()
+    (:next_nearby, _) if game.loose.all(piece => not piece.is_nearby) => result.score.is_empty()
+    (:hear_open | :next_open_edge(_) | :choose_open_edge(_), some(pair)) =>
+      is_melody(result.score, game, pair, :open) and result.lane == :open
+    (:hear_held | :turn(_) | :next_piece(_) | :pick_up(_) | :next_nearby | :hint, some(pair)) =>
+      is_melody(result.score, game, pair, :held) and result.lane == :held
+    (:hear_both, some(pair)) => is_both_melodies(result.score, game, pair) and result.lane == :held
+  }
+
+  // No move goes unanswered, and none is let off the wait for its words.
+  claim not result.words.is_empty() or not result.score.is_empty()
+  claim not result.is_one_step
+
   match (move, game.pair()) {
     (:ask_board, _) => Reply { words: words.board(game) }
     (:hear_tune, _) => tune_so_far(game)
@@ -104,10 +152,25 @@ pub fn reply_to(move: Move, game: Game, pace: Pace) -> Reply {
 
 // The steps of both edges are counted from the same end of the seam, so the open edge is reversed.
 pub fn heights_along(game: Game, pair: Pair, lane: Lane) -> Edge {
+  require pair.held.cell < game.puzzle.pieces.size and pair.open.cell < game.puzzle.pieces.size
+  claim result.size == game.puzzle.recipe.difficulty.steps
+  claim every step, height in result {
+    height
+      == if lane == :open {
+        game.puzzle.edge(pair.open)[result.size - 1 - step]
+      } else {
+        game.puzzle.edge(pair.held)[step]
+      }
+  }
+
   if lane == :open { game.puzzle.edge(pair.open).reversed() } else { game.puzzle.edge(pair.held) }
 }
 
 pub fn steps_of(game: Game, pair: Pair, lane: Lane, pace: Pace) -> Score {
+  require pair.held.cell < game.puzzle.pieces.size and pair.open.cell < game.puzzle.pieces.size
+  claim result.size == game.puzzle.recipe.difficulty.steps
+  claim every step, beat in result { is_step(beat, game, pair, lane, step) }
+
   if lane != :together { return trace(heights_along(game, pair, lane), lane, pace) }
   press(game.puzzle.edge(pair.held), game.puzzle.edge(pair.open), pace)
 }
@@ -115,6 +178,15 @@ pub fn steps_of(game: Game, pair: Pair, lane: Lane, pace: Pace) -> Score {
 // A finger on one step. Edges that haven't been tried can't be felt together, so it's then on the
 // held one.
 pub fn touch(game: Game, wanted: Lane, step: Int, pace: Pace) -> Reply {
+  claim if game.pair() is some(pair) and 0 <= step < game.puzzle.recipe.difficulty.steps {
+    felt = if wanted == :together and not game.misses.has(pair) { Lane.held } else { wanted }
+    result.score.size == 1
+      and is_step(result.score[0], game, pair, felt, step)
+      and result.is_one_step
+  } else {
+    result.score.is_empty() and not result.words.is_empty()
+  }
+
   pair = game.pair() else return Reply { words: words.whereabouts(game) }
   lane = if wanted == :together and not game.has_missed() { Lane.held } else { wanted }
   steps = steps_of(game, pair, lane, pace)
@@ -185,4 +257,23 @@ pub fn verdict(game: Game, pair: Pair) -> Reply {
   newest = tune.phrases(game).last() else panic("a join added no phrase")
   score = if game.is_complete() { tune.whole_tune(game) } else { newest.score() }
   Reply { words: words.join(game, pair.held.cell), score, lane: :open }
+}
+
+// The ear alone is enough. What J plays is what F plays upside down just when a try would join.
+pub proof fn listening_tells_a_fit(game: Game, pace: Pace) {
+  claim if game.pair() is some(pair) {
+    (call, answer) =
+      (reply_to(:hear_open, game, pace).score, reply_to(:hear_held, game, pace).score)
+    game.pair_fits(pair) == every at, beat in call {
+      beat.notes[0].pitch - level_pitch == level_pitch - answer[at].notes[0].pitch
+    }
+  }
+}
+
+// A try never sounds smooth and then misses, or rough and then joins.
+pub proof fn only_a_fit_is_smooth(game: Game, pace: Pace) {
+  claim if game.pair() is some(pair) {
+    game.pair_fits(pair)
+      == every beat in steps_of(game, pair, :together, pace) { not beat.is_rough() }
+  }
 }

@@ -53,11 +53,32 @@ pub fn lead_in(pace: Pace) -> Beat {
   Beat { notes: [tick], wait_ms: pace.step_ms }
 }
 
+pub spec fn is_audible(beat: Beat) -> Bool {
+  beat.wait_ms > 0
+    and beat.notes.size > 0
+    and every note in beat.notes { note.loudness > 0 and note.length_ms > 0 }
+}
+
+// The beat is one smooth note, at the pitch of that height.
+pub spec fn sings(beat: Beat, height: Height) -> Bool {
+  is_audible(beat)
+    and beat.notes.size == 1
+    and beat.notes[0].pitch == pitch_of(height)
+    and beat.notes[0].voice is not :flutter | :buzz
+}
+
+// The beat flutters just if there's a gap, and buzzes just if there's a collision.
+pub spec fn sounds_contact(beat: Beat, overlap: Int) -> Bool {
+  is_audible(beat)
+    and beat.notes.any(note => note.voice == :flutter) == (overlap < 0)
+    and beat.notes.any(note => note.voice == :buzz) == (overlap > 0)
+}
+
 // One edge as a melody, with a beat for each step.
 pub fn trace(heights: [Height], lane: Lane, pace: Pace) -> Score {
   claim result.size == heights.size
   claim every step, beat in result {
-    beat.notes.size == 1 and beat.notes[0].pitch == pitch_of(heights[step]) and not beat.is_rough()
+    sings(beat, heights[step]) and beat.spot == :step(lane, step)
   }
 
   voice: Voice = if lane == :open { :flute } else { :marimba }
@@ -72,9 +93,8 @@ pub fn press(held: [Height], open: [Height], pace: Pace) -> Score {
   require held.size == open.size
   claim result.size == held.size
   claim every step, beat in result {
-    overlap = held[step] + open[open.size - 1 - step]
-    beat.notes.any(note => note.voice == :flutter) == (overlap < 0)
-      and beat.notes.any(note => note.voice == :buzz) == (overlap > 0)
+    sounds_contact(beat, held[step] + open[open.size - 1 - step])
+      and beat.spot == :step(:together, step)
   }
 
   contacts = overlaps(held, open)
