@@ -250,6 +250,22 @@ fn tune_so_far(game: Game) -> Reply {
 
 // What a try came to. `game` is as the try has left it.
 pub fn verdict(game: Game, pair: Pair) -> Reply {
+  // A join plays its own phrase, and the last one plays the whole tune. A miss has only words.
+  claim if game.joins.last() == pair {
+    if game.is_complete() {
+      result.score == tune.whole_tune(game)
+    } else {
+      tune.is_phrase_for(result.score, game.puzzle.edge(pair.held))
+    }
+  }
+
+  claim if not game.joins.has(pair) {
+    result.words == words.miss(game, pair) and result.score.is_empty()
+  }
+
+  claim result.words.starts_with(if game.joins.has(pair) { "Joined!" } else { "No fit" })
+  claim not result.is_one_step
+
   if not game.joins.has(pair) {
     return Reply { words: words.miss(game, pair), lane: :together }
   }

@@ -45,11 +45,55 @@ pub fn phrases(game: Game) -> List<Phrase> {
   })
 }
 
-pub fn whole_tune(game: Game) -> Score { phrases(game).flat_map(phrase => phrase.score()) }
+// The bell has the melody. The harp and the bass are only its backing.
+pub spec fn bells_in(notes: [Note]) -> [Int] {
+  notes.filter(note => note.voice == :bell).map(note => note.pitch)
+}
+
+pub spec fn melody_of(score: [Beat]) -> [Int] { score.flat_map(beat => bells_in(beat.notes)) }
+
+// The score's melody is the edge's steps in order, and then one note to land on.
+pub spec fn is_phrase_for(score: [Beat], edge: [Height]) -> Bool {
+  melody = melody_of(score)
+  score.size == 16
+    and melody.size == edge.size + 1
+    and every step, height in edge { melody[step] == pitch_of(height) }
+}
+
+pub fn whole_tune(game: Game) -> Score {
+  claim result.size == 16 * game.joins.size
+  claim every index, join in game.joins {
+    is_phrase_for(result[16 * index..16 * index + 16], game.puzzle.edge(join.held))
+  }
+
+  var tune = Score()
+  for done, phrase in phrases(game) {
+    invariant tune.size == 16 * done
+    invariant every index in 0..done {
+      is_phrase_for(tune[16 * index..16 * index + 16], game.puzzle.edge(game.joins[index].held))
+    }
+
+    spec before = tune
+    score = phrase.score()
+    tune.extend(score)
+    prove tune[16 * done..16 * done + 16] == score
+    prove every index in 0..done {
+      tune[16 * index..16 * index + 16] == before[16 * index..16 * index + 16]
+    }
+  }
+
+  tune
+}
 
 pub fn Phrase.score(self) -> Score {
+  claim is_phrase_for(result, @heights)
+  claim every beat in result { beat.wait_ms > 0 and not beat.is_rough() }
+  claim every beat in result {
+    beat.notes.all(note => note.loudness > 0 and note.length_ms > 0)
+  }
+
   rhythm = rhythm_for(@heights.size, @index % 2)
-  List.filled_by(2 * beats_per_bar, beat => {
+  score = List.filled_by(2 * beats_per_bar, beat => {
     sung = rhythm.count(start => start <= beat)
     Beat {
       notes: @melody_at(beat, rhythm) + @backing_at(beat),
@@ -57,10 +101,26 @@ pub fn Phrase.score(self) -> Score {
       spot: :phrase(@index, if beat < landing_beat { sung - 1 } else { sung }),
     }
   })
+
+  spec landing = if @is_last { home_pitch } else { @chord_at(landing_beat).landing }
+  prove every step, beat in rhythm { bells_in(score[beat].notes) == [pitch_of(@heights[step])] }
+  prove bells_in(score[landing_beat].notes) == [landing]
+  prove every at, beat in score {
+    rhythm.has(at) or at == landing_beat or bells_in(beat.notes).is_empty()
+  }
+
+  proof bells_make_the_melody(score, rhythm + [landing_beat], @heights.map(pitch_of) + [landing])
+  score
 }
 
 // The beats on which an edge's steps are sung. Phrases take turns between two rhythms.
 fn rhythm_for(steps: Int, turn: Int) -> List<Int> {
+  claim result.size == steps
+  claim every beat in result { 0 <= beat < landing_beat }
+  claim every later in 0..result.size {
+    every earlier in 0..later { result[earlier] < result[later] }
+  }
+
   match (steps, turn) {
     (5, 0) => [0, 2, 4, 7, 8]
     (5, _) => [0, 3, 4, 8, 10]
@@ -89,6 +149,8 @@ fn Phrase.melody_at(self, beat: Int, rhythm: [Int]) -> List<Note> {
 
 // A bass note on each half bar, under a harp that goes up and down the chord.
 fn Phrase.backing_at(self, beat: Int) -> List<Note> {
+  claim every note in result { note.voice is :harp | :bass }
+
   chord = @chord_at(beat)
   if @is_last and beat >= landing_beat {
     return if beat == landing_beat { closing_chord(chord) } else { [] }
@@ -113,4 +175,26 @@ fn closing_chord(chord: Chord) -> List<Note> {
     pitch: chord.root + interval,
     length_ms: 3000,
   }) + [bass]
+}
+
+// If the bell rings these pitches on these beats, and on no others, then they're the melody.
+proof fn bells_make_the_melody(score: [Beat], beats: [Int], pitches: [Int]) {
+  require beats.size == pitches.size
+  require every later in 0..beats.size {
+    every earlier in 0..later { beats[earlier] < beats[later] }
+  }
+
+  require every index, at in beats {
+    0 <= at < score.size and bells_in(score[at].notes) == [pitches[index]]
+  }
+
+  require every at, beat in score { beats.has(at) or bells_in(beat.notes).is_empty() }
+  claim melody_of(score) == pitches
+  decreases score.size
+
+  if score.is_empty() { return }
+  last = score.size - 1
+  kept = if beats.last() == last { beats.size - 1 } else { beats.size }
+  bells_make_the_melody(score[..last], beats[..kept], pitches[..kept])
+  prove melody_of(score) == melody_of(score[..last]) + bells_in(score[last].notes)
 }
