@@ -183,8 +183,14 @@ pub fn touch(game: Game, wanted: Lane, step: Int, pace: Pace) -> Reply {
     result.score.size == 1
       and is_step(result.score[0], game, pair, felt, step)
       and result.is_one_step
+      and result.lane == felt
   } else {
     result.score.is_empty() and not result.words.is_empty()
+  }
+
+  // A gap or a collision is told in words too.
+  claim if game.pair() is some(pair) and result.lane == :together {
+    result.words == "Step {step + 1}, {words.contact(game.contacts(pair)[step])}."
   }
 
   pair = game.pair() else return Reply { words: words.whereabouts(game) }

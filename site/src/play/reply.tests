@@ -1,4 +1,5 @@
 import ../rules/game { join_one }
+import ../rules/grid { Side }
 import ../rules/maker
 import ../rules/puzzle { small_puzzle }
 import ../rules/recipe { Recipe }
@@ -84,4 +85,19 @@ test "a miss is called close if it's out by no more than one for each step" {
   }
 
   expect close_misses > 0
+}
+
+// What's said when one of the small puzzle's edges is tried against the right of Wren, which goes
+// −1, 0, 2, 4, 1 along the held edge.
+fn words_of_miss(cell: Cell, side: Side) -> Text {
+  words.miss(Game(small_puzzle()), Pair {
+    open: EdgeId { cell: 0, side: :right },
+    held: EdgeId { cell, side },
+  })
+}
+
+test words_of_miss {
+  1, :top    => "No fit. Collides at steps 3, 4 and 5. Gaps at step 1."
+  1, :bottom => "No fit. Collides at steps 3 and 4. Gaps at steps 1, 2 and 5."
+  3, :left   => "No fit. Collides at steps 1, 2, 4 and 5. Gaps at step 3."
 }

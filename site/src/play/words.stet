@@ -44,29 +44,69 @@ pub fn height(height: Height) -> Text {
 
 pub fn shape(heights: [Height]) -> Text { "Heights {heights.map(height).join(", ")}." }
 
-pub fn miss(game: Game, pair: Pair) -> Text {
-  contacts = game.contacts(pair)
-  is_close = misfit(game.puzzle.edge(pair.held), game.puzzle.edge(pair.open)) <= contacts.size
-  var words = if is_close { "No fit, but close." } else { "No fit." }
-  if steps_where(contacts, overlap => overlap > 0) is some(steps) {
-    words.add(" Collides at {steps}.")
-  }
-
-  if steps_where(contacts, overlap => overlap < 0) is some(steps) { words.add(" Gaps at {steps}.") }
-  words
+// How far two edges run into each other at a step, counted from 1 along the held one.
+spec fn overlap_at(held: [Height], open: [Height], step: Int) -> Int {
+  if 1 <= step <= min(held.size, open.size) { held[step - 1] + open[open.size - step] } else { 0 }
 }
 
-fn steps_where(contacts: [Overlap], is_wanted: fn(Overlap) -> Bool) -> Text? {
-  var numbers = List<Text>()
-  for step, overlap in contacts {
-    if is_wanted(overlap) { numbers.push("{step + 1}") }
+// Such as "2", "2 and 5" or "1, 2 and 5".
+spec fn spelled(numbers: [Int]) -> [u8] {
+  names = numbers.map(number => signed_decimal(number))
+  last = names.last() else return []
+  if names.size == 1 { last } else { names[..names.size - 1].join(", ") + " and " + last }
+}
+
+// Such as " Gaps at steps 2 and 5.", or nothing if there are no such steps.
+spec fn naming(fault: [u8], steps: [Int]) -> [u8] {
+  if steps.is_empty() { return [] }
+  " " + fault + (if steps.size == 1 { " at step " } else { " at steps " }) + spelled(steps) + "."
+}
+
+pub fn miss(game: Game, pair: Pair) -> Text {
+  require pair.held.cell < game.puzzle.pieces.size and pair.open.cell < game.puzzle.pieces.size
+
+  // It names just the steps that collide and those that gap.
+  spec held = game.puzzle.edge(pair.held)
+  spec open = game.puzzle.edge(pair.open)
+  spec steps = range_list(1, held.size + 1)
+  claim result
+    == (if misfit(held, open) <= held.size { "No fit, but close." } else { "No fit." })
+      + naming("Collides", steps.filter(step => overlap_at(held, open, step) > 0))
+      + naming("Gaps", steps.filter(step => overlap_at(held, open, step) < 0))
+
+  contacts = game.contacts(pair)
+  is_close = misfit(game.puzzle.edge(pair.held), game.puzzle.edge(pair.open)) <= contacts.size
+  collisions = steps_where(contacts, overlap => overlap > 0)
+  gaps = steps_where(contacts, overlap => overlap < 0)
+  prove collisions == steps.filter(step => overlap_at(held, open, step) > 0)
+  prove gaps == steps.filter(step => overlap_at(held, open, step) < 0)
+  opening = if is_close { "No fit, but close." } else { "No fit." }
+  "{opening}{fault_at("Collides", collisions)}{fault_at("Gaps", gaps)}"
+}
+
+fn steps_where(contacts: [Overlap], is_wanted: fn(Overlap) -> Bool) -> List<Int> {
+  claim result == range_list(1, contacts.size + 1).filter(step => is_wanted(contacts[step - 1]))
+
+  var steps = List<Int>()
+  for step in 1..contacts.size + 1 {
+    if is_wanted(contacts[step - 1]) { steps.push(step) }
   }
 
-  if numbers.is_empty() { return none }
-  "{if numbers.size == 1 { "step" } else { "steps" }} {listed(numbers)}"
+  steps
+}
+
+fn fault_at(fault: Str, steps: [Int]) -> Text {
+  claim result == naming(fault, steps)
+
+  if steps.is_empty() { return "" }
+  " {fault} at {if steps.size == 1 { "step" } else { "steps" }} {listed(steps.map(step => "{step}"))}."
 }
 
 pub fn contact(overlap: Overlap) -> Text {
+  claim (result == "smooth") == (overlap == 0)
+  claim if overlap > 0 { result == "collision of {overlap}" }
+  claim if overlap < 0 { result == "gap of {-overlap}" }
+
   if overlap == 0 { return "smooth" }
   "{if overlap > 0 { "collision" } else { "gap" }} of {overlap.abs()}"
 }
