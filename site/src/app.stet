@@ -3,16 +3,30 @@ import widgets/dialog
 import ./play/keys
 import ./play/session
 import ./play/visit
+import ./sound/player
 import ./sound/speaker { BrowserSpeaker, Speaker }
 import ./views/controls { KeyButton }
 import ./views/help { Help }
 import ./views/home { Home }
+import ./views/lesson
 import ./views/sound_settings { SoundSettings }
 import ./views/workshop { Workshop }
 
 const config = site.Config { base: "./" }
 
 with Speaker = BrowserSpeaker {}
+
+// No melody gets round the wait in `present`, but for the examples and samples, which have no
+// words.
+claim never uses session.show except [session.present, session.catch_up]
+claim never uses Speaker.play except [player.play]
+
+claim never uses player.play except [
+  session.present,
+  player.hush,
+  lesson.play_example,
+  sound_settings.play_sample,
+]
 
 view Page() {
   <div class="page dark" on.keydown={keys.press(event)}>

@@ -2,6 +2,7 @@
 import ../rules/edge { Edge, Height }
 import ../rules/game { Direction, Game, Pair }
 import ../rules/grid { Cell, EdgeId }
+import ../sound/preferences { Narration }
 import ../sound/score {
   Beat, Lane, Pace, Score, lead_in, level_pitch, press, rest, sings, sounds_contact, trace,
 }
@@ -32,21 +33,43 @@ pub data Reply {
   lane: Lane? = none,
   // A step under a finger isn't a melody, so it doesn't wait for its words.
   is_one_step: Bool = false,
-}
+} where not is_one_step or score.size == 1
 
 // `miss` is the verdict of a try that the move cut short, if there was one. A reply without words
 // of its own gives that in full.
 pub fn Reply.after(take self, miss: Str) -> Reply {
+  claim identical(result, Reply { ..old self, words: result.words })
+  claim result.words.ends_with(old @words)
+  claim if miss.starts_with("No fit") { result.words.starts_with("No fit") }
+  claim if miss.is_empty() or (old @words).is_empty() { result.words == miss + old @words }
+
   if miss.is_empty() { return self }
   Reply { ..self, words: if @words.is_empty() { miss } else { "No fit. {@words}" } }
 }
 
-pub fn Reply.with_time_to_speak(take self, ms_per_letter: Int) -> Reply {
-  wait_ms = @words.char_count() * ms_per_letter
-  if wait_ms == 0 or @score.is_empty() or @is_one_step { return self }
-  var score: Score = [rest(wait_ms)]
-  score.extend(@score)
-  Reply { ..self, score }
+// What's played is the reply's whole score. If that's a melody with words before it, it comes after
+// a silence of 40 ms a character for a screen reader, or 75 for the page's voice.
+pub spec fn waits_for_its_words(played: [Beat], reply: Reply, narration: Narration) -> Bool {
+  pause = reply.words.char_count() * match narration {
+    :on_screen => 0
+    :screen_reader => 40
+    :aloud => 75
+  }
+
+  if pause == 0 or reply.score.is_empty() or reply.is_one_step { return played == reply.score }
+  played.size > 0
+    and played[0].notes.is_empty()
+    and played[0].spot is none
+    and played[0].wait_ms == pause
+    and played[1..] == reply.score
+}
+
+pub fn Reply.score_to_play(self, narration: Narration) -> Score {
+  claim waits_for_its_words(result, self, narration)
+
+  wait_ms = @words.char_count() * narration.ms_per_letter
+  if wait_ms == 0 or @score.is_empty() or @is_one_step { return @score }
+  [rest(wait_ms)] + @score
 }
 
 pub fn make_move(edit game: Game, move: Move) {

@@ -7,7 +7,7 @@ import ../sound/player
 import ../sound/preferences
 import ../sound/score { Lane, length_of }
 import ./focus
-import ./reply { Move, Reply, make_move, reply_to, steps_of, touch, verdict }
+import ./reply { Move, Reply, make_move, reply_to, steps_of, touch, verdict, waits_for_its_words }
 import ./words
 
 live saved = storage.slot("game", Game(maker.make(first_recipe)), on.outside_change: catch_up())
@@ -124,6 +124,13 @@ fn cut_try_short() -> Text? {
 }
 
 fn present(reply: Reply) {
+  claim before player.play(score) {
+    waits_for_its_words(score, reply, preferences.chosen.narration)
+  }
+
+  claim before player.speak(spoken) { spoken == reply.words }
+  claim player.play.calls.size == 1 and player.speak.calls.size == 1
+
   if not reply.words.is_empty() { show(reply.words) }
   if reply.lane is some(lane) {
     @lane = lane
@@ -131,7 +138,7 @@ fn present(reply: Reply) {
   }
 
   player.speak(reply.words)
-  player.play(reply.with_time_to_speak(preferences.chosen.narration.ms_per_letter).score)
+  player.play(reply.score_to_play(preferences.chosen.narration))
   focus.keep()
 }
 

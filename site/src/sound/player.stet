@@ -8,6 +8,8 @@ pub var sounding: Spot? = none
 pub action play(score: Score) {
   restart if running
 
+  claim before Speaker.play(played, _) { played == score }
+
   Speaker.play(score, preferences.chosen.volume)
 
   // Each wait is measured from the start, so late timers don't add up over a long tune.
@@ -27,6 +29,9 @@ pub fn speak(words: Str) {
 }
 
 pub fn hush() {
+  claim play called
+  claim before play(score) { score.is_empty() }
+
   play([])
   speak("")
 }

@@ -31,12 +31,14 @@ fn score_of(example: Example, pace: Pace) -> Score {
   }
 }
 
+fn play_example(example: Example) { player.play(score_of(example, preferences.chosen.pace)) }
+
 pub view Lesson() {
   var playing: Example? = none
 
   fn play(example: Example) {
     @playing = example
-    player.play(score_of(example, preferences.chosen.pace))
+    play_example(example)
   }
 
   <ol class="lesson">
