@@ -1,11 +1,13 @@
 #!/usr/bin/env python3
 """Records the built page's synthesizer in Chromium, and measures what a listener would hear.
 
-The page's tests stop at the scores that it plays. This checks that those become the right sound.
+The page's tests stop at the scores that it plays. This checks that those become the right sound,
+at the right time.
 """
 import array
 import cmath
 import http.server
+import json
 import math
 import os
 import pathlib
@@ -16,9 +18,11 @@ import signal
 import subprocess
 import tempfile
 import threading
+import urllib.parse
 
 RATE = 22050
 STEP = 0.3
+SILENCE = 0.001
 SITE = pathlib.Path(os.environ["SITE"])
 recordings = queue.Queue()
 
@@ -36,7 +40,8 @@ class Handler(http.server.SimpleHTTPRequestHandler):
         self.reply(page.replace("<title>", f"<script>{recorder}</script><title>", 1))
 
     def do_POST(self):
-        recordings.put(array.array("f", self.rfile.read(int(self.headers["Content-Length"]))))
+        samples = array.array("f", self.rfile.read(int(self.headers["Content-Length"])))
+        recordings.put((samples, json.loads(urllib.parse.unquote(self.path[1:]))))
         self.reply("")
 
     def reply(self, html):
@@ -49,10 +54,11 @@ class Handler(http.server.SimpleHTTPRequestHandler):
         pass
 
 
-def record(chromium):
+def record(chromium, **query):
+    """Plays one of record.js's scenes, and returns its samples and its cues."""
     server = http.server.ThreadingHTTPServer(("127.0.0.1", 0), Handler)
     threading.Thread(target=server.serve_forever, daemon=True).start()
-    address = f"http://127.0.0.1:{server.server_port}/?puzzle=four-virtuoso-1"
+    address = f"http://127.0.0.1:{server.server_port}/?{urllib.parse.urlencode(query)}"
     with tempfile.TemporaryDirectory(ignore_cleanup_errors=True) as profile:
         flags = ["--headless", "--no-sandbox", "--disable-background-networking"]
         browser = subprocess.Popen(
@@ -97,7 +103,8 @@ def roughness(samples):
     return sum(max(0, later - earlier) for earlier, later in zip(levels, levels[1:])) / max(levels)
 
 
-def check(samples):
+def check_voices(chromium):
+    samples, _ = record(chromium, scene="voices", puzzle="four-virtuoso-1", narration="on_screen", seconds=24)
     pitches = [pitch(step) for step in steps_from(samples, 0)]
     assert pitches == [74, 79, 69, 59, 67], f"the bump and the hollow were sung as {pitches}"
 
@@ -115,9 +122,47 @@ def check(samples):
     assert peak < 1, f"the sound clips at full volume: {peak}"
 
 
+def check_waits(chromium, narration, seconds_per_letter):
+    samples, cues = record(chromium, scene="waits", puzzle="four-gentle-1", narration=narration, seconds=72)
+    assert cues["tune"]["end"] <= len(samples) / RATE, "the scene outlasted the recording"
+
+    def first_sound(name, after=0):
+        """How long after a cue there's first a sound, or None if there's none before the next."""
+        part = between(samples, cues[name]["start"] + after, cues[name]["end"])
+        return next((after + n / RATE for n, sample in enumerate(part) if abs(sample) > SILENCE), None)
+
+    for name, opening in [
+        ("edge", "Magpie, edge 1."),
+        ("edge that's sounding", "Magpie, edge 4."),
+        ("phrase", "Joined! Magpie"),
+        ("tune", "Joined! Cardinal"),
+        ("step", "Step 1."),
+    ]:
+        message, heard = cues[name]["message"], first_sound(name)
+        assert message.startswith(opening), f"the {name} came with {message!r}"
+        due = 0 if name == "step" else len(message) * seconds_per_letter
+        # The page starts each score 30 ms ahead of the audio clock.
+        assert heard and 0.03 <= round(heard - due, 3) < 0.04, f"{narration}: the {name} began at {heard}, not {due}"
+        spoken = cues[name]["utterances"]
+        assert spoken == ([message] if narration == "aloud" else []), f"{narration}: the voice said {spoken}"
+
+    # An edge's wait is short, so the browser has its first notes already. A phrase's is too long for that.
+    assert cues["phrase before Escape"]["message"].startswith("Joined! Oriole")
+    for dropped in ["edge {} Escape", "edge {} a move", "phrase {} Escape"]:
+        for name in map(dropped.format, ["before", "after"]):
+            assert first_sound(name) is None, f"{narration}: the {name} was heard at {first_sound(name)}"
+
+    fading = first_sound("edge that's cut off")
+    assert fading is not None and fading < 0.01, f"{narration}: there was nothing for Escape to cut off"
+    assert first_sound("edge that's cut off", after=0.1) is None, f"{narration}: Escape left the edge sounding"
+    assert not cues["phrase after Escape"]["utterances"], "Escape left the voice speaking"
+
+
 names = [os.environ.get("CHROME_PATH", ""), "chromium", "chromium-browser", "google-chrome"]
 found = next(filter(None, map(shutil.which, names)), None)
 if found:
-    check(record(found))
+    check_voices(found)
+    check_waits(found, "screen_reader", 0.040)
+    check_waits(found, "aloud", 0.075)
 else:
     pathlib.Path(os.environ["SKIP_FILE"]).write_text("Chromium isn't installed.")
