@@ -24,6 +24,7 @@ claim never uses Speaker.play except [player.play]
 claim never uses player.play except [
   session.present,
   player.hush,
+  player.drop_music,
   lesson.play_example,
   sound_settings.play_sample,
 ]

@@ -33,9 +33,11 @@ pub fn start(recipe: Recipe) { @saved.set(Game(maker.make(recipe))) }
 
 pub fn greet() { present(Reply { words: words.greeting(@game), lane: :open }) }
 
-// Another tab has moved the pieces, so the last message and any try are out of date.
+// Another tab has moved the pieces, so the last message, its melody and any try are out of date.
+// The voice is left alone, since a browser may share it with that tab.
 fn catch_up() {
   @pressed = none
+  player.drop_music()
   show(words.greeting(@game))
   focus.keep()
 }

@@ -1,4 +1,4 @@
-import test_tabs { BrowserTab, css, wait }
+import test_tabs { BrowserTab, css, open_tab, wait }
 import ../helpers {
   QuietSpeaker, any_key, choose_setting, heard, last_score, line_up_a_fit, press_keys, said,
   start_first_puzzle,
@@ -90,6 +90,16 @@ test "another move drops a phrase that's waiting, and the tune still has it" {
   expect phrases_played().is_empty() and not is_singing(tab)
   tab.press("m")
   expect phrases_played() == [0]
+}
+
+test "another tab's move drops a melody that's waiting, but its listening doesn't" {
+  tab = start_with(:aloud)
+  other = open_tab("/")
+  (key, steps_lit) = each(("right", 0), ("w", 1))
+  tab.press("up")
+  other.press(key)
+  wait(2s)
+  expect tab.count(css(".stud.sounding")) == steps_lit
 }
 
 test "the finished tune waits for the last message" {

@@ -28,6 +28,12 @@ pub fn speak(words: Str) {
   if preferences.chosen.narration == :aloud { Speaker.say(words) }
 }
 
+pub fn drop_music() {
+  claim before play(score) { score.is_empty() }
+
+  if play.running { play([]) }
+}
+
 pub fn hush() {
   claim play called
   claim before play(score) { score.is_empty() }
