@@ -1,5 +1,10 @@
+import json
 import test_tabs { css, open_tab, wait }
-import ./helpers { QuietSpeaker, heard, last_score, open_small_puzzle, press_keys, said }
+import ./helpers {
+  QuietSpeaker, heard, last_score, open_small_puzzle, press_keys, said, saved_game,
+}
+import ./rules/game { Game }
+import ./rules/maker { linked_puzzle }
 import ./sound/speaker { Speaker }
 
 with test_tabs, Speaker = QuietSpeaker {}
@@ -88,6 +93,28 @@ test "a try is dropped if another tab moves the pieces in the middle of it" {
   tab.press("w")
   expect said(tab)
     == "Open edge: Right of Wren. In hand: Lark, edge 1. Nothing is nearby. 3 to go, after 0 tries."
+}
+
+test "a key acts on the newest save, even if this tab hasn't heard of it" {
+  tab = open_small_puzzle()
+  var moved = saved_game(tab)
+  moved.pick_up(1)
+  tab.store(:local, "game", json.encode(moved), is_heard: false)
+  tab.press("up")
+  wait(1s)
+  expect said(tab) == "Robin, edge 2." and heard() == [69, 71, 69, 64, 59, 67]
+}
+
+test "a try isn't counted in a puzzle that another tab has just started" {
+  tab = open_small_puzzle()
+  press_keys(tab, "left up")
+  var other = Game(linked_puzzle("nine-keen-1"))
+  other.pick_up(1)
+  while other.pair() != saved_game(tab).pair() { other.turn(:forward) }
+  tab.press("t")
+  tab.store(:local, "game", json.encode(other), is_heard: false)
+  wait(2s)
+  expect saved_game(tab) == other
 }
 
 test "the number keys run along whichever edge was heard last" {

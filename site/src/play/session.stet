@@ -105,9 +105,10 @@ fn finish_try() {
   pair = @pressed else return
   @pressed = none
 
-  // Another tab may have moved the pieces without this one having heard yet.
+  // Another tab may have moved the pieces, or started others, without this one having heard yet.
+  puzzle = @game.puzzle
   was_tried = @saved.change(it => {
-    if it.pair() != pair { return false }
+    if it.puzzle != puzzle or it.pair() != pair { return false }
     it.try_together()
     true
   })
