@@ -47,3 +47,15 @@ test "a seam that doesn't fit, a bent rim, a short edge and a missing piece are 
 
   expect Puzzle.checked(small_recipe, pieces) is none
 }
+
+// The small puzzle's birds, cut another way. With `keeps_first_seam`, Robin joins Wren just as it
+// does there. Otherwise no seam is the same, and the loose pieces' edges are numbered differently.
+pub fn recut_small_puzzle(keeps_first_seam: Bool) -> Puzzle {
+  upper: Edge = if keeps_first_seam { [1, 4, 2, 0, -1] } else { [-4, 3, -1, 4, 2] }
+  var pieces = pieces_with(upper, [3, 0, -4, 2, 4], [-4, 1, 3, -2, 3], [2, -4, -4, 0, 3])
+  if not keeps_first_seam {
+    for edit piece in pieces { piece.first_side = :left }
+  }
+
+  Puzzle.checked(small_recipe, pieces) else panic("the recut puzzle isn't fair")
+}

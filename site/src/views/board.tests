@@ -1,5 +1,8 @@
-import test_tabs { BrowserTab, css }
+import json
+import test_tabs { BrowserTab, css, open_blank_tab, wait }
 import ../helpers { QuietSpeaker, open_small_puzzle, press_keys, said }
+import ../rules/game { Game }
+import ../rules/puzzle { recut_small_puzzle, small_puzzle }
 import ../sound/speaker { Speaker }
 import ./outline { curve_ends }
 
@@ -27,4 +30,56 @@ test "a joined piece is drawn in its place, with only the joined edge's shape" {
   expect points[12..17] == ["97.0 75.3", "100.0 62.7", "106.0 50.0", "112.0 37.3", "103.0 24.7"]
   tab.click("Describe the board")
   expect said(tab).ends_with("Row 1: Wren, Robin. Row 2: empty, empty.")
+}
+
+// The text of the page, and the attributes by which its elements are drawn or named.
+fn all_that_shows(tab: BrowserTab) -> List<Text> {
+  var found: List<Text> = [tab.screen()]
+  var paths: List<Text> = [".workshop"]
+  while paths.pop() is some(path) {
+    // The painting, the portraits and the icons are most of the elements, and draw no edges.
+    if tab.count(css("{path}:is(g[clip-path], .unseen, .portrait > svg, button > *, .keys)")) > 0 {
+      continue
+    }
+
+    for name in [
+      "class", "style", "aria-label", "title", "transform", "d", "points", "y", "cy", "height",
+    ] {
+      if tab.attribute(css(path), name) is some(value) { found.push("{path} {name}={value}") }
+    }
+
+    for child in 1..=tab.count(css("{path} > *")) { paths.push("{path} > :nth-child({child})") }
+  }
+
+  found
+}
+
+test "until the lamp is lit, two puzzles that differ in their unjoined shapes look and read alike" {
+  set_time_limit(120s)
+
+  // The first keys line up a fit in one puzzle, and a straight edge in the other.
+  (keys, is_joined) = each(
+    ("left up b", false),
+    ("right up k n e h j 2 . w d", false),
+    ("left up t escape e down", true),
+  )
+  var views = List<List<Text>>(), lit_outlines = List<Text?>()
+  for index, puzzle in [small_puzzle(), recut_small_puzzle(keeps_first_seam: is_joined)] {
+    tab = open_blank_tab(browser: "player {index}")
+    tab.store(:local, "game", json.encode(Game(puzzle)))
+    tab.visit("/")
+    var messages = List<Text>()
+    for key in keys.words() {
+      tab.press(key)
+      messages.push(said(tab))
+    }
+
+    wait(400ms)
+    views.push(messages + all_that_shows(tab))
+    tab.press("l")
+    lit_outlines.push(tab.attribute(css("#placed-pieces path:first-child"), "d"))
+  }
+
+  expect views[0] == views[1]
+  expect lit_outlines[0] != lit_outlines[1]
 }
