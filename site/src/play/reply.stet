@@ -141,6 +141,7 @@ pub fn reply_to(move: Move, game: Game, pace: Pace) -> Reply {
   // No move goes unanswered, and none is let off the wait for its words.
   claim not result.words.is_empty() or not result.score.is_empty()
   claim not result.is_one_step
+  claim never panics
 
   match (move, game.pair()) {
     (:ask_board, _) => Reply { words: words.board(game) }
@@ -201,6 +202,7 @@ pub fn steps_of(game: Game, pair: Pair, lane: Lane, pace: Pace) -> Score {
 // A finger on one step. Edges that haven't been tried can't be felt together, so it's then on the
 // held one.
 pub fn touch(game: Game, wanted: Lane, step: Int, pace: Pace) -> Reply {
+  claim never panics
   claim if game.pair() is some(pair) and 0 <= step < game.puzzle.recipe.difficulty.steps {
     felt = if wanted == :together and not game.misses.has(pair) { Lane.held } else { wanted }
     result.score.size == 1
@@ -279,6 +281,9 @@ fn tune_so_far(game: Game) -> Reply {
 
 // What a try came to. `game` is as the try has left it.
 pub fn verdict(game: Game, pair: Pair) -> Reply {
+  require pair.held.cell < game.puzzle.pieces.size and pair.open.cell < game.puzzle.pieces.size
+  claim never panics
+
   // A join plays its own phrase, and the last one plays the whole tune. A miss has only words.
   claim if game.joins.last() == pair {
     if game.is_complete() {
