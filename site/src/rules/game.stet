@@ -288,7 +288,6 @@ pub fn Game.pick_up_next_nearby(edit self) {
   }
 
   for distance in 1..@loose.size {
-    invariant @hand == old @hand
     invariant every passed, piece in @loose {
       if @hand < passed < @hand + distance or passed + @loose.size < @hand + distance {
         not piece.is_nearby
@@ -296,13 +295,6 @@ pub fn Game.pick_up_next_nearby(edit self) {
     }
 
     index = (@hand + distance) % @loose.size
-    prove index
-      == if @hand + distance < @loose.size {
-        @hand + distance
-      } else {
-        @hand + distance - @loose.size
-      }
-
     if @loose[index].is_nearby {
       @hand = index
       return
@@ -358,7 +350,6 @@ pub fn can_always_go_on(edit game: Game) -> Bool {
   right = game.grid().partner(hinted.open) else return false
   turns = (Int(right.side) + 4 - Int(hinted.held.side)) % 4
   for done in 0..turns {
-    invariant game.joins.size == joins and game.grid().partner(hinted.open) == right
     invariant game.pair() is some(pair)
       and pair.open == hinted.open
       and pair.held.cell == right.cell

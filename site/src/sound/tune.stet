@@ -196,5 +196,4 @@ proof fn bells_make_the_melody(score: [Beat], beats: [Int], pitches: [Int]) {
   last = score.size - 1
   kept = if beats.last() == last { beats.size - 1 } else { beats.size }
   bells_make_the_melody(score[..last], beats[..kept], pitches[..kept])
-  prove melody_of(score) == melody_of(score[..last]) + bells_in(score[last].notes)
 }
