@@ -33,7 +33,7 @@ With a screen reader, the keys work while the bench has the focus. Under "Sound 
 can be set to wait for it, or the page can read its messages aloud itself. Either way, a melody that
 comes with a message waits for it, by 40 ms a character for a screen reader and 75 for the page's
 voice. That includes a join's phrase and the finished tune. Escape or another move drops music that's
-waiting, and a single step under a finger always sounds at once.
+waiting, even a move in another tab. A single step under a finger always sounds at once.
 
 The focus follows a piece between the box and nearby. If a move removes what had the focus, or nothing
 had it, it goes to the bench, or to the closing heading once the puzzle is complete. Otherwise it
@@ -41,30 +41,57 @@ stays where it is, even at the last join.
 
 ## The rules that it keeps
 
-Proved:
+Proved, of the pieces and the game:
 
 - Two edges fit just when one is the exact reversed complement of the other. A try joins them if they
-  fit, and otherwise only records the miss.
+  fit. Otherwise it adds that one miss, unless that's been counted already, and changes nothing else.
 - In every puzzle, neighboring edges fit, and every false partner is out by at least the difficulty's
   margin. That's the heights of all its gaps and collisions added up, and is 7 for Gentle, 5 for Keen
-  and 2 for Virtuoso. The maker's work is checked for this on every call, as is a saved puzzle.
-- So a join always puts a piece in its right place, the right way up. No piece is lost or placed twice.
-- Until the end, there's always an open edge whose partner is loose.
-- In the notes that are written for an edge, a higher step has a higher pitch. In those for a try,
-  there's a flutter at just the steps that gap, and a buzz at just those that collide.
-- The tune has one phrase for each join, in order, which is given the heights of the joined edge.
+  and 2 for Virtuoso. This holds because the maker's work is checked for it on every call.
+- So a join always puts a piece in its right place, the right way up, against one that's on the board.
+  No piece is lost or placed twice.
+- No game is a dead end. Until the last piece is in, a hint and at most three turns lead to a join.
+- A game holds no miss or hint twice. Each miss is a wrong pair that could have been tried, and each
+  hint is a piece that began loose. Only a try adds a miss, and only a hint adds a hint. No move takes
+  either back, or undoes a join, or forgets that the lamp was lit.
+
+Proved, of the scores and words that answer a move:
+
+- Every move has an answer, in words or in sound, and working it out never panics.
+- Hearing, turning, picking up, a hint and going to an open edge each play the edge that they're
+  about, in full, and a finger plays the step that it's on. A higher step has a higher pitch, and the
+  two edges' melodies mirror each other just when they fit.
+- A try flutters at just the steps that gap, and buzzes at just those that collide, so only a fit is
+  smooth. The words of a miss name just those steps, each under the right heading.
+- A phrase's melody is the joined edge's heights in order, and then a note to land on. A join plays its
+  own phrase, and the last plays the whole tune, which is one phrase for each join, in order.
+- With a speech setting, a melody that's in the same answer as a message comes after a silence of
+  40 or 75 ms a character. All the scores go that way, but for the examples and the settings' sample.
+
+The proofs stop at the score that's handed to the speaker, and don't cover play/session.stet's choice
+of which game, move and edge to answer, or when. The one that every answer's score has its wait
+also assumes that the page behaves as Stet's experimental model says.
+
+Checked as the page runs:
+
+- A save is checked against the rules of the pieces and the game as it's read, and one that breaks them
+  is set aside. That doesn't show that its pieces are the ones that its link gives, or that no miss has
+  been taken out of it by hand.
 
 Only tested:
 
-- The maker succeeds for each of the 14,985 puzzles that can be chosen. The test makes them all.
-- The keys and buttons reach those rules, and the page plays the right notes for them: the open
-  edge in step with the held one, each phrase's melody, and the whole tune at the end.
-- Every move is answered in words or in sound, and unjoined shapes aren't drawn unless the lamp is lit.
-- A melody waits for its message, if that's been asked for, and no move leaves the page with nothing
-  in focus. Both are tested on generated keys and pauses.
-- The words, the drawings, saving, links, and two tabs at once.
+- The maker succeeds for each of the 14,985 puzzles that can be chosen, and each link gives the pieces
+  that it always has. The tests make them all, and compare them with fixed checksums.
+- The keys and buttons reach those rules, the edges that sound are those on the bench, and the score
+  that's shown counts each try once. Those are tested on generated keys and pauses too, as are the
+  wait for a message and that no move leaves the page with nothing in focus.
+- Escape or another move drops music that's waiting.
+- Unless the lamp is lit, the page doesn't draw or read out an unjoined shape. Two puzzles that differ
+  in their shapes are played side by side, and have to look and read alike.
+- The other words, the drawings, saving, links, and two tabs at once.
 - The sound itself. test/sound.py records the built page in Chromium, and measures pitch, roughness
-  and clipping.
+  and clipping. Under both speech settings, it hears that waiting music starts on time and that
+  dropped music stays silent, and reads what the browser's voice is given to say.
 
 Not tried: a real screen reader, a real speech voice, a human ear, or any browser but Chromium.
 
@@ -77,7 +104,8 @@ Not tried: a real screen reader, a real speech voice, a human ear, or any browse
 - A try's verdict comes when its sound ends, or at once on the next key. If that try was a fit, the
   key does nothing else, since it was meant for a piece that's no longer in hand. If it missed and
   the key has no words of its own, as F hasn't, the verdict is the message that its melody waits for.
-- One puzzle is saved in the browser, and every tab shows that one.
+- One puzzle is saved in the browser, and every tab shows that one. A move in one tab stops the music
+  in the others, and drops a try that's under way there.
 
 ## The code
 

@@ -52,7 +52,7 @@ pub spec fn bells_in(notes: [Note]) -> [Int] {
 
 pub spec fn melody_of(score: [Beat]) -> [Int] { score.flat_map(beat => bells_in(beat.notes)) }
 
-// The score's melody is the edge's steps in order, and then one note to land on.
+// The score is two bars of eight beats. Its melody is the edge's steps, and then a note to land on.
 pub spec fn is_phrase_for(score: [Beat], edge: [Height]) -> Bool {
   melody = melody_of(score)
   score.size == 16
