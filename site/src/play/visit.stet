@@ -49,7 +49,7 @@ pub action start(recipe: Recipe) {
   skip if running
 
   game = session.game
-  if game.tries() > 0 and not game.is_complete() {
+  if game.is_under_way() {
     is_sure = await dialog.confirm(
       "Give up the puzzle that you're on?",
       detail: "It has {game.placed().size} of its {game.grid().size()} pieces in place.",

@@ -157,6 +157,9 @@ pub fn Game.placed(self) -> List<Cell> {
   cells
 }
 
+// Listening is free, so there may be a lot of work in a game that hasn't had a try yet.
+pub fn Game.is_under_way(self) -> Bool { not @is_complete() and self != Game(@puzzle) }
+
 // Trying the same pair again is only listening, so it isn't counted.
 pub fn Game.tries(self) -> Int { @joins.size + @misses.size }
 
