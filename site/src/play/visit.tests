@@ -1,5 +1,5 @@
 // What's asked before one puzzle replaces another.
-import test_tabs { BrowserTab, css }
+import test_tabs { BrowserTab, css, open_tab }
 import ../helpers { QuietSpeaker, press_keys, saved_game, start_first_puzzle }
 import ../sound/speaker { Speaker }
 import ./keys { commands }
@@ -36,4 +36,16 @@ test "the page asks before it replaces whatever a key has changed, and only then
   }
 
   expect saved_game(tab).puzzle.recipe.code() == "six-keen-2"
+}
+
+test "a yes about one puzzle doesn't give up another that was begun while the question was open" {
+  tab = start_first_puzzle()
+  press_keys(tab, "t escape")
+  follow_link(tab, "six-keen-2")
+  other = open_tab("/?puzzle=sixteen-keen-2")
+  other.click("Start listening")
+  other.click("Start the new one")
+  while other.count(css(".piece")) < 4 { press_keys(other, "h up t escape") }
+  tab.click("Start the new one")
+  expect other.texts(css(".progress")) == ["4 of 16 pieces · 7 tries and 3 hints"]
 }
