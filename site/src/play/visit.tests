@@ -1,6 +1,9 @@
 // What's asked before one puzzle replaces another.
-import test_tabs { BrowserTab, css, open_tab }
+import json
+import test_tabs { BrowserTab, css, open_tab, wait }
 import ../helpers { QuietSpeaker, press_keys, saved_game, start_first_puzzle }
+import ../rules/game { Game, join_one }
+import ../rules/maker { linked_puzzle }
 import ../sound/speaker { Speaker }
 import ./keys { commands }
 
@@ -48,4 +51,21 @@ test "a yes about one puzzle doesn't give up another that was begun while the qu
   while other.count(css(".piece")) < 4 { press_keys(other, "h up t escape") }
   tab.click("Start the new one")
   expect other.texts(css(".progress")) == ["4 of 16 pieces · 7 tries and 3 hints"]
+}
+
+test "whenever another tab saves its work, that's replaced only after a question about it" {
+  (was_asking, is_heard) = (each(true, false), each(true, false))
+  tab = start_first_puzzle()
+  if was_asking { tab.press("k") }
+  tab.visit("/?puzzle=six-keen-2")
+  if was_asking { tab.click("Start listening") }
+  var theirs = Game(linked_puzzle(each("four-gentle-1", "nine-keen-3")))
+  join_one(edit theirs)
+  tab.store(:local, "game", json.encode(theirs), is_heard: is_heard)
+  tab.click(if was_asking { "Start the new one" } else { "Start listening" })
+  wait(1s)
+  expect saved_game(tab) == theirs
+  expect tab.is_visible("It has 2 of its {theirs.grid().size()} pieces in place.")
+  tab.click("Start the new one")
+  expect saved_game(tab) == Game(linked_puzzle("six-keen-2")) and tab.is_focused(css("#bench"))
 }
