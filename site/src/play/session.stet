@@ -29,7 +29,16 @@ pub var pressed: Pair? = none
 var lane = Lane.open
 var finger: Int? = none
 
-pub fn start(recipe: Recipe) { @saved.set(Game(maker.make(recipe))) }
+// Returns false, and starts nothing, if that would lose a game other than the one that the player
+// has given up. This goes by the newest save, since another tab may have played in the meantime.
+pub fn start(recipe: Recipe, given_up: Game?) -> Bool {
+  fresh = Game(maker.make(recipe))
+  @saved.change(it => {
+    if it.is_under_way() and it != given_up { return false }
+    it = fresh
+    true
+  })
+}
 
 pub fn greet() { present(Reply { words: words.greeting(@game), lane: :open }) }
 

@@ -2,6 +2,7 @@
 import browser
 import router
 import widgets/dialog
+import ../rules/game { Game }
 import ../rules/recipe { Recipe }
 import ./focus
 import ./session
@@ -48,8 +49,9 @@ pub fn carry_on() {
 pub action start(recipe: Recipe) {
   skip if running
 
-  game = session.game
-  if game.is_under_way() {
+  var given_up: Game? = none
+  while not session.start(recipe, given_up) {
+    game = session.game
     is_sure = await dialog.confirm(
       "Give up the puzzle that you're on?",
       detail: "It has {game.placed().size} of its {game.grid().size()} pieces in place.",
@@ -57,9 +59,9 @@ pub action start(recipe: Recipe) {
       decline: "Keep it",
     )
     if not is_sure { return }
+    given_up = game
   }
 
-  session.start(recipe)
   carry_on()
 }
 

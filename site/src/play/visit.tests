@@ -69,3 +69,20 @@ test "whenever another tab saves its work, that's replaced only after a question
   tab.click("Start the new one")
   expect saved_game(tab) == Game(linked_puzzle("six-keen-2")) and tab.is_focused(css("#bench"))
 }
+
+test "work that couldn't be saved is asked about too" {
+  tab = start_first_puzzle()
+  tab.set_storage_full(true)
+  tab.press("k")
+  for label in ["New puzzle", "9", "Start listening", "Start the new one"] { tab.click(label) }
+  expect tab.texts(css(".progress")) == ["1 of 9 pieces · 0 tries"]
+}
+
+test "a save that can't be read makes way without a question" {
+  tab = open_tab("/")
+  tab.store(:local, "game", "not a game")
+  code = each("four-gentle-1", "six-keen-2")
+  follow_link(tab, code)
+  tab.press("k")
+  expect saved_game(tab).puzzle == linked_puzzle(code)
+}
