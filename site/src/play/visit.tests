@@ -1,4 +1,4 @@
-// What's asked before one puzzle replaces another.
+// What's asked before one puzzle replaces another, and which puzzle the address names.
 import json
 import test_tabs { BrowserTab, css, open_tab, wait }
 import ../helpers { QuietSpeaker, press_keys, saved_game, start_first_puzzle }
@@ -85,4 +85,12 @@ test "a save that can't be read makes way without a question" {
   follow_link(tab, code)
   tab.press("k")
   expect saved_game(tab).puzzle == linked_puzzle(code)
+}
+
+test "a reload stays at the bench after another tab has started a puzzle" {
+  tab = start_first_puzzle()
+  follow_link(open_tab("/"), "six-keen-2")
+  expect tab.is_visible("Keen no. 2, 6 pieces")
+  tab.reload()
+  expect tab.is_visible("Keen no. 2, 6 pieces")
 }
