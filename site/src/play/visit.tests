@@ -94,3 +94,23 @@ test "a reload stays at the bench after another tab has started a puzzle" {
   tab.reload()
   expect tab.is_visible("Keen no. 2, 6 pieces")
 }
+
+type Way = by_the_form | by_a_bare_address | by_a_broken_link | by_declining_a_link | by_another_tab
+
+test "however a puzzle came to the bench, the address gives a friend its pieces" {
+  tab = start_first_puzzle()
+  match Way.all[each(0..Way.all.size)] {
+    :by_the_form => for label in ["New puzzle", "9", "Start listening"] { tab.click(label) }
+    :by_a_bare_address => tab.visit("/")
+    :by_a_broken_link => tab.visit("/?puzzle=nine-keen-")
+    :by_declining_a_link => {
+      tab.visit("/?puzzle=six-keen-2")
+      tab.click("Back to my puzzle")
+    }
+    :by_another_tab => follow_link(open_tab("/"), "six-keen-2")
+  }
+
+  friend = open_tab(tab.address(), browser: "friend")
+  friend.click("Start listening")
+  expect tab.count(css("#bench")) == 1 and saved_game(friend).puzzle == saved_game(tab).puzzle
+}
