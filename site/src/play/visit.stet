@@ -20,6 +20,16 @@ pub var screen: Screen = if session.has_game and @invitation is none { :workshop
 
 pub var popup: Popup? = none
 
+live playing_code = session.game.puzzle.recipe.code()
+
+// The address is what a reload opens and what a browser shares, so it follows the bench.
+task name_the_puzzle {
+  run while @screen == :workshop
+  restart on @playing_code
+
+  router.replace("?puzzle={@playing_code}")
+}
+
 fn is_playing(recipe: Recipe) -> Bool { session.has_game and session.game.puzzle.recipe == recipe }
 
 pub fn open(popup: Popup) {
@@ -42,7 +52,6 @@ pub fn go_home() {
 
 pub fn carry_on() {
   session.greet()
-  router.replace("?puzzle={session.game.puzzle.recipe.code()}")
   @screen = :workshop
 }
 
@@ -69,8 +78,7 @@ pub action share() {
   skip if running
 
   session.step_away()
-  link =
-    "{window.location.origin}{window.location.pathname}?puzzle={session.game.puzzle.recipe.code()}"
+  link = "{window.location.origin}{window.location.pathname}?puzzle={@playing_code}"
   if await Clipboard.write(link) {
     session.announce("The link is copied. A friend who opens it gets the very same pieces.")
   } else {
