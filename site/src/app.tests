@@ -139,6 +139,15 @@ test "the period and the comma slide a finger along, and it stops at the ends" {
   expect heard() == [71]
 }
 
+test "the comma still works after another tab has started a puzzle with shorter edges" {
+  tab = open_tab("/?puzzle=four-virtuoso-1")
+  tab.click("Start listening")
+  tab.press("9")
+  open_tab("/?puzzle=four-gentle-1").click("Start listening")
+  press_keys(tab, ", ,")
+  expect said(tab) == "Step 4." and heard().size == 1
+}
+
 test "after a miss, a finger feels each gap and collision, until the piece is turned" {
   tab = open_small_puzzle()
   tab.press("t")
