@@ -236,6 +236,19 @@ pub fn touch(game: Game, wanted: Lane, step: Int, pace: Pace) -> Reply {
   }
 }
 
+// The step that a finger slides to. Another tab may have changed the edges under it.
+pub fn slide(game: Game, finger: Size?, direction: Direction) -> Int {
+  claim 0 <= result < game.puzzle.recipe.difficulty.steps
+
+  last_step = game.puzzle.recipe.difficulty.steps - 1
+  match (direction, finger) {
+    (:forward, none) => 0
+    (:forward, some(last)) => min(last + 1, last_step)
+    (:back, none) => last_step
+    (:back, some(last)) => max(last - 1, 0)
+  }
+}
+
 fn hearing(game: Game, pair: Pair, lane: Lane, pace: Pace, name: Str) -> Reply {
   var score: Score = [lead_in(pace)]
   score.append(steps_of(game, pair, lane, pace))

@@ -7,7 +7,9 @@ import ../sound/player
 import ../sound/preferences
 import ../sound/score { Lane, length_of }
 import ./focus
-import ./reply { Move, Reply, make_move, reply_to, steps_of, touch, verdict, waits_for_its_words }
+import ./reply {
+  Move, Reply, make_move, reply_to, slide, steps_of, touch, verdict, waits_for_its_words,
+}
 import ./words
 
 live saved = storage.slot("game", Game(maker.make(first_recipe)), on.outside_change: catch_up())
@@ -27,7 +29,7 @@ pub var pressed: Pair? = none
 
 // The edge that was heard last, and the step of it that was touched last.
 var lane = Lane.open
-var finger: Int? = none
+var finger: Size? = none
 
 // Returns false, and starts nothing, if that would lose a game other than the one that the player
 // has given up. This goes by the newest save, since another tab may have played in the meantime.
@@ -62,14 +64,7 @@ pub fn touch_step(step: Int, on_lane: Lane? = none) { put_finger(step, on_lane, 
 
 // A finger that slides has no number key to tell it where it is, so the step is named.
 pub fn slide_finger(direction: Direction) {
-  last_step = @game.puzzle.recipe.difficulty.steps - 1
-  step = match (direction, @finger) {
-    (:forward, none) => 0
-    (:forward, some(last)) => min(last + 1, last_step)
-    (:back, none) => last_step
-    (:back, some(last)) => max(last - 1, 0)
-  }
-
+  step = slide(@game, @finger, direction)
   put_finger(step, none, "Step {step + 1}.")
 }
 
