@@ -245,7 +245,7 @@ pub fn slide(game: Game, finger: Size?, direction: Direction) -> Int {
     (:forward, none) => 0
     (:forward, some(last)) => min(last + 1, last_step)
     (:back, none) => last_step
-    (:back, some(last)) => max(last - 1, 0)
+    (:back, some(last)) => (last - 1).clamp(0, last_step)
   }
 }
 
