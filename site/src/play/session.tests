@@ -129,6 +129,15 @@ test "a step under a finger sounds at once, even as it's named" {
   expect said(tab).contains("Step 1") and heard().size == 1 and silence_ms() == 0
 }
 
+// What the page's voice is saying, or has finished saying without being cut off.
+fn last_spoken() -> Text { Speaker.say.calls.last()?.args.words else "" }
+
+test "a join is still read aloud when the help is opened during its try" {
+  tab = start_with(:aloud)
+  press_keys(tab, "right up up up t ?")
+  expect last_spoken() == magpie_joined and heard().is_empty()
+}
+
 type Step = press(u8) | try_a_fit | try_as_it_is | pause(Pause)
 type Steps = List<Step> where it.size <= 20
 
