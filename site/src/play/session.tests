@@ -5,6 +5,7 @@ import ../helpers {
 }
 import ../sound/preferences { Narration }
 import ../sound/speaker { Speaker }
+import ./keys { commands }
 
 with test_tabs, Speaker = QuietSpeaker {}
 
@@ -136,6 +137,20 @@ test "a join is still read aloud when the help is opened during its try" {
   tab = start_with(:aloud)
   press_keys(tab, "right up up up t ?")
   expect last_spoken() == magpie_joined and heard().is_empty()
+}
+
+test "whichever key or button cuts a try short, its verdict is read aloud" {
+  (keys, opening) = each(("right up up up t", "Joined!"), ("t", "No fit"))
+  tab = start_with(:aloud)
+  press_keys(tab, keys)
+  if each(true, false) {
+    tab.click(css("nav > :nth-child({each(1..=tab.count(css("nav > *")))})"))
+  } else {
+    tab.press("{commands[each(0..commands.size)].keys}")
+  }
+
+  wait(try_time)
+  expect last_spoken().starts_with(opening)
 }
 
 type Step = press(u8) | try_a_fit | try_as_it_is | pause(Pause)
