@@ -77,7 +77,11 @@ fn put_finger(step: Int, on_lane: Lane?, default_words: Str) {
 }
 
 pub fn try_together() {
-  if @pressed is not none { return finish_try() }
+  if @pressed is not none {
+    finish_try()
+    return
+  }
+
   pair = @game.pair() else return make(:ask_where)
   score = steps_of(@game, pair, :together, @pace)
   @pressed = pair
@@ -90,10 +94,16 @@ pub fn hush() {
   if @pressed is none { player.hush() } else { finish_try() }
 }
 
-// Leaves nothing playing or pending, for when the player turns to something else.
-pub fn step_away() {
-  finish_try()
+// Leaves nothing playing or pending, for when the player turns to something else. If a try was
+// under way, its verdict is still read out, and this returns those words.
+pub fn step_away() -> ignorable Text {
+  if finish_try() {
+    player.drop_music()
+    return @message.words
+  }
+
   player.hush()
+  ""
 }
 
 pub fn announce(sentence: Str) { present(Reply { words: sentence }) }
@@ -105,8 +115,9 @@ action finish_try_after(time: Duration) {
   finish_try()
 }
 
-fn finish_try() {
-  pair = @pressed else return
+// Returns true if there was a verdict to give.
+fn finish_try() -> ignorable Bool {
+  pair = @pressed else return false
   @pressed = none
 
   // Another tab may have moved the pieces, or started others, without this one having heard yet.
@@ -119,6 +130,7 @@ fn finish_try() {
 
   player.hush()
   if was_tried { present(verdict(@game, pair)) }
+  was_tried
 }
 
 // A move that's made during a try gets its verdict at once. This returns the verdict's words if

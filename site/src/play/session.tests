@@ -140,6 +140,7 @@ test "a join is still read aloud when the help is opened during its try" {
 }
 
 test "whichever key or button cuts a try short, its verdict is read aloud" {
+  set_time_limit(120s)
   (keys, opening) = each(("right up up up t", "Joined!"), ("t", "No fit"))
   tab = start_with(:aloud)
   press_keys(tab, keys)

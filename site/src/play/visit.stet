@@ -77,11 +77,13 @@ pub action start(recipe: Recipe) {
 pub action share() {
   skip if running
 
-  session.step_away()
+  verdict = session.step_away()
   link = "{window.location.origin}{window.location.pathname}?puzzle={@playing_code}"
-  if await Clipboard.write(link) {
-    session.announce("The link is copied. A friend who opens it gets the very same pieces.")
+  outcome = if await Clipboard.write(link) {
+    "The link is copied. A friend who opens it gets the very same pieces."
   } else {
-    session.announce("Send a friend this link, for the very same pieces: {link}")
+    "Send a friend this link, for the very same pieces: {link}"
   }
+
+  session.announce("{verdict} {outcome}".trim())
 }
