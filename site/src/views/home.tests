@@ -112,3 +112,15 @@ test "the puzzle can be played when nothing can be saved" {
   press_keys(tab, "up up t escape")
   expect tab.texts(css(".progress")) == ["1 of 6 pieces · 1 try"]
 }
+
+fn first_outline(tab: BrowserTab) -> Text {
+  tab.attribute(css("#placed-pieces path:first-child"), "d") else panic("no board is drawn")
+}
+
+test "the picture on the first screen doesn't give away Gentle no. 7" {
+  tab = open_tab("/?puzzle=twelve-gentle-7")
+  pictured = first_outline(tab)
+  tab.click("Start listening")
+  tab.press("l")
+  expect first_outline(tab) != pictured
+}
