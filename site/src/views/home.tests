@@ -2,8 +2,11 @@ import test_tabs { BrowserTab, css, open_blank_tab, open_tab, wait }
 import ../helpers {
   QuietSpeaker, heard, open_small_puzzle, play_to_the_end, press_keys, said, saved_game,
 }
+import ../rules/grid { Grid }
 import ../rules/maker { linked_puzzle }
+import ../rules/recipe { Difficulty, last_number }
 import ../sound/speaker { Speaker }
+import ./outline { piece_outline }
 
 with test_tabs, Speaker = QuietSpeaker {}
 
@@ -123,4 +126,18 @@ test "the picture on the first screen doesn't give away Gentle no. 7" {
   tab.click("Start listening")
   tab.press("l")
   expect first_outline(tab) != pictured
+}
+
+test "the picture on the first screen is of no puzzle that can be played" {
+  tab = open_tab("/")
+  pictured = first_outline(tab)
+  size = tab.count(css(".board .bird"))
+  grid = Grid.all.first_where(grid => grid.size() == size) else panic("no grid is that size")
+  for difficulty in Difficulty.all {
+    for number in 1..=last_number {
+      var game = Game(maker.make(Recipe { grid, difficulty, number }))
+      game.switch_lamp()
+      expect piece_outline(game, 0) != pictured
+    }
+  }
 }
