@@ -24,7 +24,16 @@ table lookalike_chance(difficulty: Difficulty) -> F64 {
 pub fn make(recipe: Recipe) -> Puzzle {
   claim result.recipe == recipe
 
-  var rng = random.stream(recipe.number, Int(recipe.grid) * 100 + Int(recipe.difficulty))
+  cut_puzzle(recipe, recipe.number)
+}
+
+// A puzzle that's only for looking at. Numbers start at 1, so no link gives these pieces.
+pub fn showpiece() -> Puzzle {
+  cut_puzzle(Recipe { grid: :twelve, difficulty: :gentle, number: 7 }, 0)
+}
+
+fn cut_puzzle(recipe: Recipe, seed: Int) -> Puzzle {
+  var rng = random.stream(seed, Int(recipe.grid) * 100 + Int(recipe.difficulty))
   var pieces = blank_pieces(recipe, edit rng)
   var cut = List<Edge>()
   for id in recipe.grid.edges() {

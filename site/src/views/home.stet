@@ -1,13 +1,13 @@
 // The first screen.
 import ../rules/game { Game }
 import ../rules/maker
-import ../rules/recipe { Recipe }
+import ../rules/puzzle { Puzzle }
 import ./board { Board }
 import ./chooser { Chooser }
 import ./lesson { Lesson }
 
 pub view Home() {
-  live sample = part_solved(Recipe { grid: :twelve, difficulty: :gentle, number: 7 }, 8)
+  live sample = part_solved(maker.showpiece(), 8)
 
   <div class="hero">
     <div class="pitch">
@@ -25,8 +25,8 @@ pub view Home() {
   <Lesson/>
 }
 
-fn part_solved(recipe: Recipe, joins: Int) -> Game {
-  var game = Game(maker.make(recipe))
+fn part_solved(take puzzle: Puzzle, joins: Int) -> Game {
+  var game = Game(puzzle)
   while game.joins.size < joins {
     game.take_hint()
     game.turn(:forward)

@@ -4,7 +4,7 @@ import ../helpers {
 }
 import ../rules/grid { Grid }
 import ../rules/maker { linked_puzzle }
-import ../rules/recipe { Difficulty, last_number }
+import ../rules/recipe { Difficulty, Recipe, last_number }
 import ../sound/speaker { Speaker }
 import ./outline { piece_outline }
 
