@@ -32,6 +32,16 @@ test "a number that's missing or out of range starts nothing" {
   expect puzzle_title(tab).is_empty()
 }
 
+test "the number's field says which numbers it takes, and takes the first and the last" {
+  tab = open_tab("/")
+  field = css("input:not([type=radio])")
+  expect tab.name_of(field) == "Puzzle number, 1 to 999"
+  number = each("1", "999")
+  tab.type(field, number)
+  tab.click("Start listening")
+  expect puzzle_title(tab) == ["Gentle no. {number}, 4 pieces"]
+}
+
 test "a friend who opens the link hears the same pieces" {
   tab = open_tab("/")
   tab.click("6")
