@@ -59,7 +59,10 @@ pub view Chooser() {
     </fieldset>
     <p id="character">"{@difficulty.steps} notes to an edge. {character(@difficulty)}"</p>
     <div class="go">
-      <label>"Puzzle number" <input inputmode="numeric" required value={edit @number}/></label>
+      <label>
+        "Puzzle number, 1 to {last_number}"
+        <input inputmode="numeric" required value={edit @number}/>
+      </label>
       <button class="primary">"Start listening"</button>
       if session.has_game {
         <button type="button" on.click={visit.carry_on()}>"Back to my puzzle"</button>

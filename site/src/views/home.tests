@@ -17,7 +17,7 @@ test "the form starts the puzzle that's chosen, with the focus on the bench" {
   tab.click("9")
   tab.click("Keen")
   expect tab.is_visible("7 notes to an edge. Some wrong edges sound rather like the right one.")
-  tab.type("Puzzle number", "42")
+  tab.type("Puzzle number, 1 to 999", "42")
   tab.click("Start listening")
   expect puzzle_title(tab) == ["Keen no. 42, 9 pieces"] and tab.is_focused(css("#bench"))
   expect tab.count(css(".tile")) == 8 and tab.count(css(".stud.open")) == 7
@@ -27,7 +27,7 @@ test "the form starts the puzzle that's chosen, with the focus on the bench" {
 
 test "a number that's missing or out of range starts nothing" {
   tab = open_tab("/")
-  tab.type("Puzzle number", each("", "0", "1000", "x"))
+  tab.type("Puzzle number, 1 to 999", each("", "0", "1000", "x"))
   tab.click("Start listening")
   expect puzzle_title(tab).is_empty()
 }
