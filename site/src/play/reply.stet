@@ -79,6 +79,7 @@ pub fn make_move(edit game: Game, move: Move) {
   claim move == :hint or game.hinted == old game.hinted
   claim move == :switch_lamp or game.lamp == old game.lamp
   claim if move is :pick_up(cell) and not game.is_placed(cell) { game.held()?.cell == cell }
+  claim never panics
 
   match move {
     :turn(direction) => game.turn(direction)

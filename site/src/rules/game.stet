@@ -346,6 +346,7 @@ pub fn Game.switch_lamp(edit self) {
 // No game is a dead end. A hint and at most three turns always lead to a join.
 pub fn can_always_go_on(edit game: Game) -> Bool {
   claim result
+  claim never panics
 
   joins = game.joins.size
   game.take_hint()
