@@ -12,6 +12,18 @@ It's a web page that synthesizes its own sound, written in Stet. Stet's pages ar
     stet release        # writes the site to site/dist
     stet prove --thorough && stet test --thorough --scripts
 
+## Open questions for the owner
+
+- Should a score be hard to cheat? Today it's on trust. A try isn't counted if the page is reloaded,
+  or another tab moves, before its sound ends. Starting the same puzzle again clears its misses, hints
+  and lamp. A save that's edited by hand can lose a miss, or have other pieces than its link gives.
+- Should the page ask before it replaces a finished puzzle? Today it doesn't, and that tune is gone.
+- Should a broken link say so? Today it opens the saved puzzle, or the first screen, without a word.
+- Should the keys go by their place on the keyboard? Today they go by what they type, so the letters
+  do nothing on a Russian layout, and the numbers need Shift on a French one.
+- Can someone who uses a screen reader try it? Its wait is only an estimate, and the closing screen
+  has no bench, so the screen reader may keep M and Escape for itself. Both have buttons there.
+
 ## Playing
 
 The first screen has four examples to hear, and puzzles of 4 to 16 pieces. The top left piece starts
@@ -57,10 +69,10 @@ Proved, of the pieces and the game:
 
 Proved, of the scores and words that answer a move:
 
-- Every move has an answer, in words or in sound, and working it out never panics.
+- Every move has an answer, in words or in sound. Neither making it nor working that out panics.
 - Hearing, turning, picking up, a hint and going to an open edge each play the edge that they're
-  about, in full, and a finger plays the step that it's on. A higher step has a higher pitch, and the
-  two edges' melodies mirror each other just when they fit.
+  about, in full. A finger plays the step that it's on, and can't slide off the edge. A higher step
+  has a higher pitch, and the two edges' melodies mirror each other just when they fit.
 - A try flutters at just the steps that gap, and buzzes at just those that collide, so only a fit is
   smooth. The words of a miss name just those steps, each under the right heading.
 - A phrase's melody is the joined edge's heights in order, and then a note to land on. A join plays its
@@ -69,8 +81,8 @@ Proved, of the scores and words that answer a move:
   40 or 75 ms a character. All the scores go that way, but for the examples and the settings' sample.
 
 The proofs stop at the score that's handed to the speaker, and don't cover play/session.stet's choice
-of which game, move and edge to answer, or when. The one that every answer's score has its wait
-also assumes that the page behaves as Stet's experimental model says.
+of which game, move and edge to answer, or when. The proof of the wait also assumes that the page
+behaves as Stet's experimental model says.
 
 Checked as the page runs:
 
@@ -85,9 +97,13 @@ Only tested:
 - The keys and buttons reach those rules, the edges that sound are those on the bench, and the score
   that's shown counts each try once. Those are tested on generated keys and pauses too, as are the
   wait for a message and that no move leaves the page with nothing in focus.
-- Escape or another move drops music that's waiting.
+- Escape or another move drops music that's waiting. No key, and no button at the top of the page,
+  keeps the page's voice from starting a try's verdict.
+- An unfinished puzzle that's been played is replaced only after a question about that very game,
+  even if another tab has saved it in the meantime.
 - Unless the lamp is lit, the page doesn't draw or read out an unjoined shape. Two puzzles that differ
-  in their shapes are played side by side, and have to look and read alike.
+  in their shapes are played side by side, and have to look and read alike. The first screen's
+  picture is of no puzzle that can be played.
 - The other words, the drawings, saving, links, and two tabs at once.
 - The sound itself. test/sound.py records the built page in Chromium, and measures pitch, roughness
   and clipping. Under both speech settings, it hears that waiting music starts on time and that
@@ -104,8 +120,12 @@ Not tried: a real screen reader, a real speech voice, a human ear, or any browse
 - A try's verdict comes when its sound ends, or at once on the next key. If that try was a fit, the
   key does nothing else, since it was meant for a piece that's no longer in hand. If it missed and
   the key has no words of its own, as F hasn't, the verdict is the message that its melody waits for.
+  Otherwise it's shortened to "No fit." Help and the other buttons at the top always work, and drop
+  a join's music but not its words.
+- Any change makes a puzzle worth asking about before it's replaced, even picking up another piece.
 - One puzzle is saved in the browser, and every tab shows that one. A move in one tab stops the music
-  in the others, and drops a try that's under way there.
+  in the others, and drops a try that's under way there. While a puzzle is showing, the page's address
+  is its link.
 
 ## The code
 
