@@ -12,18 +12,6 @@ It's a web page that synthesizes its own sound, written in Stet. Stet's pages ar
     stet release        # writes the site to site/dist
     stet prove --thorough && stet test --thorough --scripts
 
-## Open questions for the owner
-
-- Should a score be hard to cheat? Today it's on trust. A try isn't counted if the page is reloaded,
-  or another tab moves, before its sound ends. Starting the same puzzle again clears its misses, hints
-  and lamp. A save that's edited by hand can lose a miss, or have other pieces than its link gives.
-- Should the page ask before it replaces a finished puzzle? Today it doesn't, and that tune is gone.
-- Should a broken link say so? Today it opens the saved puzzle, or the first screen, without a word.
-- Should the keys go by their place on the keyboard? Today they go by what they type, so the letters
-  do nothing on a Russian layout, and the numbers need Shift on a French one.
-- Can someone who uses a screen reader try it? Its wait is only an estimate, and the closing screen
-  has no bench, so the screen reader may keep M and Escape for itself. Both have buttons there.
-
 ## Playing
 
 The first screen has four examples to hear, and puzzles of 4 to 16 pieces. The top left piece starts
@@ -117,15 +105,21 @@ Not tried: a real screen reader, a real speech voice, a human ear, or any browse
 - An edge on the rim is straight, and is never an open edge, so two straight edges can't be joined.
 - Placing a piece is one join and one phrase, even if it closes two seams.
 - A miss or a hint counts once, however often it's repeated. The score says if the lamp was ever lit.
+- A score is on trust, since this is a game among friends. A try isn't counted if the page is reloaded,
+  or another tab moves, before its sound ends. Starting the same puzzle again clears its misses, hints
+  and lamp. A save that's edited by hand can lose a miss, or have other pieces than its link gives.
 - A try's verdict comes when its sound ends, or at once on the next key. If that try was a fit, the
   key does nothing else, since it was meant for a piece that's no longer in hand. If it missed and
-  the key has no words of its own, as F hasn't, the verdict is the message that its melody waits for.
-  Otherwise it's shortened to "No fit." Help and the other buttons at the top always work, and drop
-  a join's music but not its words.
+  the key has no words of its own, as F, J and B haven't, the verdict is the message that its melody
+  waits for. Otherwise it's shortened to "No fit." Help and the other buttons at the top always work,
+  and drop a join's music but not its words.
+- A melody's wait counts only the message, and nothing else that a screen reader may be saying.
+- The last join leaves the focus on a button that's still there.
 - Any change makes a puzzle worth asking about before it's replaced, even picking up another piece.
+  A finished puzzle is replaced without a question, and its tune goes with it.
 - One puzzle is saved in the browser, and every tab shows that one. A move in one tab stops the music
-  in the others, and drops a try that's under way there. While a puzzle is showing, the page's address
-  is its link.
+  in the others, and drops a try that's under way there, but leaves their voice alone. While a puzzle
+  is showing, the page's address is its link.
 
 ## The code
 
