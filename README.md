@@ -115,6 +115,8 @@ Not tried: a real screen reader, a real speech voice, a human ear, or any browse
   and drop a join's music but not its words.
 - A melody's wait counts only the message, and nothing else that a screen reader may be saying.
 - The last join leaves the focus on a button that's still there.
+- The closing screen has no bench, so a screen reader may keep M and Escape for itself. Both have
+  buttons there, and the greeting names M's.
 - Any change makes a puzzle worth asking about before it's replaced, even picking up another piece.
   A finished puzzle is replaced without a question, and its tune goes with it.
 - One puzzle is saved in the browser, and every tab shows that one. A move in one tab stops the music

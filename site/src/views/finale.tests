@@ -1,5 +1,8 @@
 import test_tabs { BrowserTab, css, wait }
-import ../helpers { QuietSpeaker, last_score, open_small_puzzle, play_to_the_end, press_keys, said }
+import ../helpers {
+  QuietSpeaker, last_score, open_small_puzzle, play_to_the_end, press_keys, said,
+  start_first_puzzle,
+}
 import ../sound/speaker { Speaker }
 
 with test_tabs, Speaker = QuietSpeaker {}
@@ -59,4 +62,17 @@ test "a later join plays its own phrase" {
   tab = open_small_puzzle()
   press_keys(tab, "left up t escape down t escape")
   expect melody() == [76, 64, 76, 71, 59, 69]
+}
+
+test "a finished puzzle's greeting names the key and the button, and both play its whole tune" {
+  tab = start_first_puzzle()
+  press_keys(tab, "right up up up t escape t escape up up t escape")
+  tune = melody()
+  tab.click("Stop")
+  tab.reload()
+  expect said(tab)
+    == "The puzzle is complete. To hear its tune, press M or the Play your tune button."
+  expect melody().is_empty()
+  if each(true, false) { tab.click("Play your tune") } else { tab.press("m") }
+  expect melody() == tune and tune.size == 18
 }
