@@ -1,0 +1,172 @@
+#!/usr/bin/env python3
+"""Plays the built page in Chromium, on keyboards other than the US one.
+
+The page's own tests can say what a key types, but not where on the keyboard it is.
+"""
+import contextlib
+import http.server
+import itertools
+import json
+import os
+import pathlib
+import shutil
+import signal
+import subprocess
+import sys
+import tempfile
+import threading
+import types
+
+MODIFIERS = {"alt": 1, "ctrl": 2, "meta": 4, "shift": 8}
+
+
+class Handler(http.server.SimpleHTTPRequestHandler):
+    def __init__(self, *arguments):
+        super().__init__(*arguments, directory=os.environ["SITE"])
+
+    def log_message(self, *_):
+        pass
+
+
+class Tab:
+    """A tab that's driven by Chromium's DevTools protocol."""
+
+    def __init__(self, requests, replies, origin):
+        self.requests, self.replies, self.origin = requests, replies, origin
+        self.ids, self.session, self.unread = itertools.count(1), {}, b""
+        target = self.call("Target.createTarget", url="about:blank")
+        self.session = self.call("Target.attachToTarget", **target, flatten=True)
+        self.call("Page.enable")
+        self.call("Page.addScriptToEvaluateOnNewDocument", source=pathlib.Path(__file__).with_suffix(".js").read_text())
+
+    def call(self, method, **params):
+        number = next(self.ids)
+        request = {"id": number, "method": method, "params": params, **self.session}
+        os.write(self.requests, json.dumps(request).encode() + b"\0")
+        while True:
+            while b"\0" not in self.unread:
+                self.unread += os.read(self.replies, 65536) or sys.exit("Chromium has gone.")
+            line, self.unread = self.unread.split(b"\0", 1)
+            reply = json.loads(line)
+            if reply.get("id") == number:
+                assert "error" not in reply and "exceptionDetails" not in reply["result"], reply
+                return reply["result"]
+
+    def run(self, script):
+        return self.call("Runtime.evaluate", expression=script, awaitPromise=True, returnByValue=True)["result"].get("value")
+
+    def look(self):
+        return types.SimpleNamespace(**self.run("look()"))
+
+    def visit(self, puzzle, showing):
+        self.call("Page.navigate", url=f"{self.origin}/?puzzle={puzzle}")
+        self.run(f"find({showing!r}).then(() => true)")
+
+    def click(self, selector):
+        self.run(f"document.querySelector({selector!r}).click()")
+        return self.look()
+
+    def start(self, puzzle="four-gentle-1"):
+        self.run("if (location.host) localStorage.clear()")
+        self.visit(puzzle, showing="form")
+        return self.click("form .primary")
+
+    def press(self, typed, place, *modifiers, is_held=False):
+        """Presses the key that's at `place` on a US keyboard, and which types `typed` on this one."""
+        key = {"key": typed, "code": place, "modifiers": sum(MODIFIERS[name] for name in modifiers)}
+        text = typed if len(typed) == 1 and set(modifiers) <= {"shift"} else ""
+        self.call("Input.dispatchKeyEvent", type="keyDown", text=text, autoRepeat=is_held, **key)
+        self.call("Input.dispatchKeyEvent", type="keyUp", **key)
+        return self.look()
+
+    def escape(self):
+        return self.press("Escape", "Escape")
+
+
+@contextlib.contextmanager
+def open_tab(chromium):
+    server = http.server.ThreadingHTTPServer(("127.0.0.1", 0), Handler)
+    threading.Thread(target=server.serve_forever, daemon=True).start()
+    flags = ["--headless", "--no-sandbox", "--disable-background-networking", "--remote-debugging-pipe"]
+    with tempfile.TemporaryDirectory(ignore_cleanup_errors=True) as profile:
+        # Chromium reads requests from descriptor 3, and replies on 4.
+        browser = subprocess.Popen(
+            ["sh", "-c", 'exec "$@" 3<&0 4>&1 >&2', "sh", chromium, *flags, f"--user-data-dir={profile}"],
+            stdin=subprocess.PIPE,
+            stdout=subprocess.PIPE,
+            stderr=subprocess.DEVNULL,
+            start_new_session=True,
+        )
+        signal.signal(signal.SIGALRM, lambda *_: sys.exit("The page has stopped answering."))
+        signal.alarm(300)
+        try:
+            yield Tab(browser.stdin.fileno(), browser.stdout.fileno(), f"http://127.0.0.1:{server.server_port}")
+        finally:
+            os.killpg(browser.pid, signal.SIGKILL)
+            browser.wait()
+
+
+def flute(*heights):
+    """The oscillators that play these steps of the open edge. Each note has its octave above it."""
+    scale = [59, 62, 64, 67, 69, 71, 74, 76, 79]
+    return [scale[4 + height] + overtone for height in heights for overtone in (0, 12)]
+
+
+def check_russian(tab):
+    tab.start()
+    for typed in "аА":
+        heard = tab.press(typed, "KeyF").pitches
+        assert heard[-10:] == flute(-4, 0, -1, 4, 1), f"{typed} in F's place played {heard}"
+    said = [tab.press(*key).message for key in [("ю", "Period"), ("ю", "Period"), ("б", "Comma")]]
+    assert said == ["Step 1.", "Step 2.", "Step 1."], said
+    tab.press("е", "KeyT")
+    assert tab.escape().message == "No fit. Collides at steps 4 and 5. Gaps at steps 1 and 3."
+    with_ctrl = tab.press("а", "KeyF", "ctrl")
+    assert not with_ctrl.is_taken and not with_ctrl.pitches
+
+    tab.start("nine-keen-42")
+    for key in [("р", "KeyH"), ("ArrowUp", "ArrowUp"), ("е", "KeyT")]:
+        tab.press(*key)
+    assert tab.escape().message.startswith("Joined! Thrush")
+    assert tab.press("У", "KeyE", "shift").message == "Below Jay, row 2, column 1."
+    assert tab.press("у", "KeyE").message == "Right of Thrush, row 1, column 3."
+
+
+def check_a_whole_puzzle_in_russian(tab):
+    tab.start()
+    for _ in range(12):
+        for key in [("р", "KeyH"), ("ArrowUp", "ArrowUp"), ("е", "KeyT")]:
+            tab.press(*key)
+        tab.escape()
+    tab.visit("four-gentle-1", showing=".workshop")
+    assert tab.look().message == "The puzzle is complete. To hear its tune, press M or the Play your tune button."
+    tune = tab.click(".finale .primary").pitches
+    assert tune and tab.press("m", "KeyM").pitches == tune and tab.press("ь", "KeyM").pitches == tune
+
+
+def check_french(tab):
+    tab.start()
+    assert tab.press("é", "Digit2").pitches == flute(0)
+    assert tab.press("2", "Digit2", "shift").pitches == flute(0)
+    assert tab.press("-", "Digit6").message == "These edges have 5 steps."
+    assert tab.press(",", "KeyM").message == "Step 1."
+    assert tab.press("m", "Semicolon").message == "There's no tune yet. Each join adds a phrase."
+
+
+def check_dvorak_and_us(tab):
+    untouched = tab.start()
+    assert tab.press("u", "KeyF") == untouched and tab.press("!", "Digit1", "shift") == untouched
+    assert tab.press("f", "KeyY").pitches[-10:] == flute(-4, 0, -1, 4, 1)
+    assert tab.press(".", "KeyE").message == "Step 1."
+
+
+names = [os.environ.get("CHROME_PATH", ""), "chromium", "chromium-browser", "google-chrome"]
+found = next(filter(None, map(shutil.which, names)), None)
+if found:
+    with open_tab(found) as opened:
+        check_dvorak_and_us(opened)
+        check_russian(opened)
+        check_a_whole_puzzle_in_russian(opened)
+        check_french(opened)
+else:
+    pathlib.Path(os.environ["SKIP_FILE"]).write_text("Chromium isn't installed.")
