@@ -9,8 +9,10 @@ import itertools
 import json
 import os
 import pathlib
+import random
 import shutil
 import signal
+import string
 import subprocess
 import sys
 import tempfile
@@ -18,6 +20,23 @@ import threading
 import types
 
 MODIFIERS = {"alt": 1, "ctrl": 2, "meta": 4, "shift": 8}
+
+# What each place types on a US keyboard, without Shift and with it.
+US = {
+    **{f"Key{letter}": letter.lower() + letter for letter in string.ascii_uppercase},
+    **{f"Digit{digit}": f"{digit}{sign}" for digit, sign in enumerate(")!@#$%^&*(")},
+    **{f"Numpad{digit}": digit for digit in string.digits},
+    **dict(Backquote="`~", Minus="-_", Equal="=+", BracketLeft="[{", BracketRight="]}", Backslash="\\|"),
+    **dict(Semicolon=";:", Quote="'\"", Comma=",<", Period=".>", Slash="/?", NumpadDecimal="."),
+}
+US_KEYS = [(typed, place, *shift) for place in US for typed, shift in zip(US[place], [[], ["shift"]])]
+
+# A key that types one of these goes by that, wherever it is.
+OWN = string.ascii_letters + string.digits + ",.?"
+
+# These include digits of other scripts, letters whose other case is ASCII, a combining mark, a
+# character that's two UTF-16 units, and the two letters that one Arabic key types.
+OTHERS = [*"жЖφשéßıİ٣२ก§ि𞤢", "لا", *(sign for sign in string.punctuation if sign not in OWN)]
 
 
 class Handler(http.server.SimpleHTTPRequestHandler):
@@ -80,7 +99,12 @@ class Tab:
         return self.look()
 
     def escape(self):
-        return self.press("Escape", "Escape")
+        # A dialog only closes for the key's number.
+        for kind in ["keyDown", "keyUp"]:
+            self.call("Input.dispatchKeyEvent", type=kind, key="Escape", code="Escape", windowsVirtualKeyCode=27)
+        after = self.look()
+        assert not after.has_help
+        return after
 
 
 @contextlib.contextmanager
@@ -160,10 +184,54 @@ def check_dvorak_and_us(tab):
     assert tab.press(".", "KeyE").message == "Step 1."
 
 
+def play(tab, keys):
+    """All that the page does about each key. Escape then settles a try, or closes the help."""
+    tab.start("nine-virtuoso-1")
+    for key in keys:
+        first, then = tab.press(*key), tab.escape()
+        yield first.is_taken, first.has_help, first.pitches + then.pitches, then.message, then.game
+
+
+def check_any_layout_plays_as_the_us_one_does(tab):
+    draw = random.Random(1)
+    for _ in range(3):
+        keys = draw.sample(US_KEYS, len(US_KEYS))
+        wanted = list(play(tab, keys))
+        relabeled = [(draw.choice(OTHERS), *rest) for _, *rest in keys]
+        moved = [(typed, draw.choice(list(US)) if typed in OWN else place, *shift) for typed, place, *shift in keys]
+        for layout in [moved, relabeled]:
+            for key, us_key, done, us_done in zip(layout, keys, play(tab, layout), wanted):
+                assert done == us_done, f"{key} doesn't do what {us_key} does"
+
+
+def check_what_never_goes_by_its_place(tab):
+    untouched = tab.start()
+    for place in US:
+        for modifier in ["ctrl", "alt", "meta"]:
+            assert tab.press("ж", place, modifier) == untouched, f"{modifier} with {place} did something"
+        for name in ["Dead", "Unidentified", "F2"]:
+            assert tab.press(name, place) == untouched, f"{name} at {place} did something"
+
+        # DevTools can't hold AltGr, which a browser may report without Alt.
+        event = json.dumps({"key": "ę", "code": place, "modifierAltGraph": True, "bubbles": True, "cancelable": True})
+        tab.run(f"document.activeElement.dispatchEvent(new KeyboardEvent('keydown', {event}))")
+        assert tab.look() == untouched, f"AltGr with {place} did something"
+
+    assert not tab.press("а", "KeyF", is_held=True).pitches and not tab.press("é", "Digit2", is_held=True).pitches
+    assert tab.press("ArrowRight", "KeyF").message == "Magpie, edge 1."
+
+    tab.visit("six-keen-2", showing="form")
+    tab.run("document.querySelector('[inputmode]').select()")
+    assert not any(tab.press(*key).has_help for key in [("é", "Digit2"), ("§", "Slash", "shift")])
+    assert tab.run("document.activeElement.value") == "é§"
+
+
 names = [os.environ.get("CHROME_PATH", ""), "chromium", "chromium-browser", "google-chrome"]
 found = next(filter(None, map(shutil.which, names)), None)
 if found:
     with open_tab(found) as opened:
+        check_what_never_goes_by_its_place(opened)
+        check_any_layout_plays_as_the_us_one_does(opened)
         check_dvorak_and_us(opened)
         check_russian(opened)
         check_a_whole_puzzle_in_russian(opened)
