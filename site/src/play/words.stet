@@ -120,7 +120,8 @@ pub fn join(game: Game, cell: Cell) -> Text {
 }
 
 pub fn greeting(game: Game) -> Text {
-  pair = game.pair() else return "The puzzle is complete. To hear its tune, press M or the Play your tune button."
+  pair = game.pair()
+    else return "The puzzle is complete. To hear its tune, press M or the Play your tune button."
   "{facing(game, pair)} Hear them with F and J. Change pieces with Left and Right, and turn with Up. "
     + "When one is the other upside down, press T."
 }
