@@ -29,6 +29,11 @@ on the board. There are buttons for a mouse or a finger too, and either can be d
 | W, D, M | Say where you are, describe the board, or play the tune so far |
 | Escape, ? | Stop the sound, or show the help |
 
+A key that types a letter from A to Z, a digit, a comma, a period or a question mark goes by what it
+types. One that types any other character does what the key in its place does on a US keyboard, with
+the same Shift. That leaves out combinations with Ctrl, Alt, AltGr or Meta, typing in the puzzle
+number, and an accent's dead key, which types nothing by itself.
+
 With a screen reader, the keys work while the bench has the focus. Under "Sound and speech", melodies
 can be set to wait for it, or the page can read its messages aloud itself. Either way, a melody that
 comes with a message waits for it, by 40 ms a character for a screen reader and 75 for the page's
@@ -68,6 +73,12 @@ Proved, of the scores and words that answer a move:
 - With a speech setting, a melody that's in the same answer as a message comes after a silence of
   40 or 75 ms a character. All the scores go that way, but for the examples and the settings' sample.
 
+Proved, of the keyboard:
+
+- A key isn't taken for the one in its US place if Ctrl, Alt or Meta is held, or if it types a letter
+  from A to Z, a digit, a comma, a period or a question mark. One that is keeps its Shift. Which key
+  it's taken for is only tested.
+
 The proofs stop at the score that's handed to the speaker, and don't cover play/session.stet's choice
 of which game, move and edge to answer, or when. The proof of the wait also assumes that the page
 behaves as Stet's experimental model says.
@@ -85,6 +96,8 @@ Only tested:
 - The keys and buttons reach those rules, the edges that sound are those on the bench, and the score
   that's shown counts each try once. Those are tested on generated keys and pauses too, as are the
   wait for a message and that no move leaves the page with nothing in focus.
+- Other keyboards play as a US one does. test/layouts.py presses Russian, French and Dvorak keys in
+  Chromium, and every key of layouts that are drawn at random.
 - Escape or another move drops music that's waiting. No key, and no button at the top of the page,
   keeps the page's voice from starting a try's verdict.
 - An unfinished puzzle that's been played is replaced only after a question about that very game,

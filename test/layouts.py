@@ -92,10 +92,18 @@ class Tab:
 
     def press(self, typed, place, *modifiers, is_held=False):
         """Presses the key that's at `place` on a US keyboard, and which types `typed` on this one."""
+        if len(typed) > 1 and not typed.isascii():
+            return self.fire(key=typed, code=place, shiftKey="shift" in modifiers)
         key = {"key": typed, "code": place, "modifiers": sum(MODIFIERS[name] for name in modifiers)}
         text = typed if len(typed) == 1 and set(modifiers) <= {"shift"} else ""
         self.call("Input.dispatchKeyEvent", type="keyDown", text=text, autoRepeat=is_held, **key)
         self.call("Input.dispatchKeyEvent", type="keyUp", **key)
+        return self.look()
+
+    def fire(self, **key):
+        """Makes a key's event by hand, since DevTools can't hold AltGr or type two letters at once."""
+        event = json.dumps({**key, "bubbles": True, "cancelable": True})
+        self.run(f"document.activeElement.dispatchEvent(new KeyboardEvent('keydown', {event}))")
         return self.look()
 
     def escape(self):
@@ -211,11 +219,7 @@ def check_what_never_goes_by_its_place(tab):
             assert tab.press("ж", place, modifier) == untouched, f"{modifier} with {place} did something"
         for name in ["Dead", "Unidentified", "F2"]:
             assert tab.press(name, place) == untouched, f"{name} at {place} did something"
-
-        # DevTools can't hold AltGr, which a browser may report without Alt.
-        event = json.dumps({"key": "ę", "code": place, "modifierAltGraph": True, "bubbles": True, "cancelable": True})
-        tab.run(f"document.activeElement.dispatchEvent(new KeyboardEvent('keydown', {event}))")
-        assert tab.look() == untouched, f"AltGr with {place} did something"
+        assert tab.fire(key="ę", code=place, modifierAltGraph=True) == untouched, f"AltGr with {place} did something"
 
     assert not tab.press("а", "KeyF", is_held=True).pitches and not tab.press("é", "Digit2", is_held=True).pitches
     assert tab.press("ArrowRight", "KeyF").message == "Magpie, edge 1."

@@ -1,6 +1,8 @@
 // The keyboard. F and J are the two keys that a finger can find by their own bumps.
+import browser
 import widgets/shortcuts { Command }
 import ../rules/game { Direction }
+import ./layout
 import ./reply { Move }
 import ./session
 import ./visit
@@ -50,12 +52,22 @@ live available = commands.filter(command => match command.id {
 
 var listener = shortcuts.Listener()
 
-pub fn press(key: KeyEvent) {
+pub fn press(pressed: KeyEvent) {
+  key = layout.as_understood(pressed)
+  if key.key != pressed.key and has_alt_graph(pressed) { return }
   step = if @is_at_bench { step_under(key) } else { none }
   order = step else @listener.press(key, @available) else return
 
+  // Firefox would start a search at the French apostrophe, which is in 4's place.
+  key.prevent_default()
+
   // A key that's held down would cut off its own sound.
   if not key.repeat { obey(order) }
+}
+
+// AltGr is the right Alt of many layouts, but a browser needn't report it as Alt.
+fn has_alt_graph(key: KeyEvent) -> Bool {
+  browser.event_of(key.handle)?.as<KeyboardEvent>()?.get_modifier_state("AltGraph") else false
 }
 
 // The row of number keys stands for the edge, so a finger can run along it.

@@ -20,6 +20,11 @@ pub view Help(on.close) {
         "The number keys run along the edge that you heard last, a step to a key. After a miss, they "
         "feel its gaps and collisions. With a screen reader, the keys work while the bench has the focus."
       </p>
+      <p>
+        "A key that types a letter from A to Z, a digit, a comma, a period or a question mark goes by "
+        "what it types, and one that types any other character does what the key in its place does on "
+        "a US keyboard."
+      </p>
       <shortcuts.Sheet commands={keys.commands}/>
       <Lesson/>
     </div>

@@ -27,3 +27,13 @@ test "the question mark opens the help, and closing it goes back to the bench" {
   tab.press("up")
   expect said(tab) == "Dove, edge 2."
 }
+
+test "the help says how other keyboards work" {
+  tab = open_small_puzzle()
+  tab.press("?")
+  expect tab.is_visible(
+    "A key that types a letter from A to Z, a digit, a comma, a period or a question mark goes by "
+      + "what it types, and one that types any other character does what the key in its place does "
+      + "on a US keyboard."
+  )
+}
