@@ -10,6 +10,9 @@ import ./rules/puzzle { small_puzzle }
 import ./sound/score { Score }
 import ./sound/speaker { Speaker }
 
+pub const broken_link =
+  "This link doesn't name a puzzle. Ask your friend for it again, or choose one here."
+
 pub data QuietSpeaker {}
 
 pub QuietSpeaker is Speaker {

@@ -1,6 +1,7 @@
 import test_tabs { BrowserTab, css, open_blank_tab, open_tab, wait }
 import ../helpers {
-  QuietSpeaker, heard, open_small_puzzle, play_to_the_end, press_keys, said, saved_game,
+  QuietSpeaker, broken_link, heard, open_small_puzzle, play_to_the_end, press_keys, said,
+  saved_game, start_first_puzzle,
 }
 import ../rules/grid { Grid }
 import ../rules/maker { linked_puzzle }
@@ -150,4 +151,37 @@ test "the picture on the first screen is of no puzzle that can be played" {
       expect piece_outline(game, 0) != pictured
     }
   }
+}
+
+test "a link that has caught a period says that it's broken, until the player goes back" {
+  tab = start_first_puzzle()
+  tab.press("right")
+  tab.visit("/?puzzle=nine-keen-42.")
+  expect tab.is_visible(broken_link) and tab.is_focused(css("p", text: broken_link))
+  tab.click("Back to my puzzle")
+  expect said(tab).contains("In hand: Magpie, edge 1.") and tab.is_focused(css("#bench"))
+  expect tab.address() == "/?puzzle=four-gentle-1"
+  tab.click("New puzzle")
+  expect not tab.is_visible(broken_link) and tab.is_focused(css(".pitch h2"))
+}
+
+test "with nothing saved, a broken link says so, and the form starts the puzzle that's chosen" {
+  tab = open_tab("/?puzzle={each("nine-keen", "nine-keen-0", "ten-keen-1", "")}")
+  expect tab.is_visible(broken_link) and not tab.is_visible("Back to my puzzle")
+  tab.click("6")
+  tab.type("Puzzle number, 1 to 999", "5")
+  tab.click("Start listening")
+  expect puzzle_title(tab) == ["Gentle no. 5, 6 pieces"]
+  tab.click("New puzzle")
+  expect not tab.is_visible(broken_link)
+}
+
+test "an address without `puzzle=` opens the bench, and other parameters don't break a link" {
+  tab = start_first_puzzle()
+  tab.press("right")
+  tab.visit(each("/?x=1", "/?puzzle", "/?mypuzzle=1"))
+  expect said(tab).contains("In hand: Magpie, edge 1.") and not tab.is_visible(broken_link)
+  tab.visit("/?puzzle=nine-keen-42&x=1")
+  expect tab.is_visible("This link is for Keen no. 42, 9 pieces.")
+  expect not tab.is_visible(broken_link) and tab.is_focused(css(".pitch h2"))
 }
