@@ -1,9 +1,11 @@
 // What's asked before one puzzle replaces another, and which puzzle the address names.
 import json
 import test_tabs { BrowserTab, css, open_tab, wait }
-import ../helpers { QuietSpeaker, press_keys, saved_game, start_first_puzzle }
+import ../helpers { QuietSpeaker, broken_link, press_keys, saved_game, start_first_puzzle }
 import ../rules/game { Game, join_one }
+import ../rules/grid { Grid }
 import ../rules/maker { linked_puzzle }
+import ../rules/recipe { Difficulty, Recipe, first_recipe }
 import ../sound/speaker { Speaker }
 import ./keys { commands }
 
@@ -113,4 +115,64 @@ test "however a puzzle came to the bench, the address gives a friend its pieces"
   friend = open_tab(tab.address(), browser: "friend")
   friend.click("Start listening")
   expect tab.count(css("#bench")) == 1 and saved_game(friend).puzzle == saved_game(tab).puzzle
+}
+
+// What a link may go through on its way to a friend. Each number picks a place in it, or a scrap.
+type Mishap =
+  | intact
+  | cut_short(at: u8)
+  | lost(at: u8)
+  | gained(at: u8, scrap: u8)
+  | trailed(scrap: u8)
+
+const scraps: List<Text> = [
+  ".", ",", ")", "/", "?", "=", "-", "0", "7", "x", "%20", "%", "%E2%80%A6",
+]
+
+fn after_mishap(code: Str, mishap: Mishap) -> Text {
+  match mishap {
+    :intact => code
+    :cut_short(at) => code[..Int(at) % code.size]
+    :lost(at) => "{code[..Int(at) % code.size]}{code[Int(at) % code.size + 1..]}"
+    :gained(at, scrap) => {
+      place = Int(at) % code.size
+      "{code[..place]}{scraps[Int(scrap) % scraps.size]}{code[place..]}"
+    }
+    :trailed(scrap) => "{code}{scraps[Int(scrap) % scraps.size]}"
+  }
+}
+
+// Looks through every puzzle, so as not to share a mistake with the page's way of reading a link.
+fn puzzle_named(code: Str) -> Recipe? {
+  for grid in Grid.all {
+    for difficulty in Difficulty.all {
+      digits = code.strip_prefix("{grid.name}-{difficulty.name}-") else continue
+      for number in 1..=999 {
+        if digits == number.zero_pad(digits.size) { return Recipe { grid, difficulty, number } }
+      }
+    }
+  }
+
+  none
+}
+
+test "whatever befalls a link, it opens the puzzle that it names or says that it names none, and the save stays" (
+  friends: Recipe?,
+  mishap: Mishap,
+  has_save: Bool,
+) {
+  tab = if has_save { start_first_puzzle() } else { open_tab("/") }
+  tab.press("right")
+  save = tab.stored(:local, "game")
+  code = after_mishap((friends else first_recipe).code(), mishap)
+  tab.visit("/?puzzle={code}")
+  named = puzzle_named(code)
+  expect tab.is_visible(broken_link) == (named is none)
+  expect match named {
+    none => tab.is_focused(css("p", text: broken_link)) and tab.address() == "/?puzzle={code}"
+    some(recipe) if has_save and recipe == first_recipe => tab.is_focused(css("#bench"))
+    some(recipe) => tab.is_visible("This link is for {recipe.title()}.")
+  }
+
+  expect tab.stored(:local, "game") == save
 }
