@@ -105,7 +105,9 @@ Only tested:
 - Unless the lamp is lit, the page doesn't draw or read out an unjoined shape. Two puzzles that differ
   in their shapes are played side by side, and have to look and read alike. The first screen's
   picture is of no puzzle that can be played.
-- The other words, the drawings, saving, links, and two tabs at once.
+- A link opens the puzzle that it names, or says that it names none, and leaves the save alone. That's
+  tested on generated links that are cut short, or have lost or gained a character.
+- The other words, the drawings, saving, sharing, and two tabs at once.
 - The sound itself. test/sound.py records the built page in Chromium, and measures pitch, roughness
   and clipping. Under both speech settings, it hears that waiting music starts on time and that
   dropped music stays silent, and reads what the browser's voice is given to say.
@@ -135,6 +137,9 @@ Not tried: a real screen reader, a real speech voice, a human ear, or any browse
 - One puzzle is saved in the browser, and every tab shows that one. A move in one tab stops the music
   in the others, and drops a try that's under way there, but leaves their voice alone. While a puzzle
   is showing, the page's address is its link.
+- If the address has `puzzle=` and its value names no puzzle, even an empty value, the first screen
+  says so, in a sentence that has the focus and is gone once the player has left. The page doesn't
+  guess what was meant, though a number may have zeros in front. Opening a link never changes the save.
 
 ## The code
 

@@ -16,7 +16,17 @@ pub live invitation: Recipe? = match Recipe.from_code(router.query("puzzle") els
   else => none
 }
 
-pub var screen: Screen = if session.has_game and @invitation is none { :workshop } else { :home }
+// The router takes a bare `?puzzle` for an empty value, but that isn't a link.
+pub live is_link_broken = match router.query("puzzle") {
+  some(code) => Recipe.from_code(code) is none and router.url.contains("puzzle=")
+  none => false
+}
+
+pub var screen: Screen = if session.has_game and @invitation is none and not @is_link_broken {
+  :workshop
+} else {
+  :home
+}
 
 pub var popup: Popup? = none
 

@@ -104,7 +104,10 @@ test "however a puzzle came to the bench, the address gives a friend its pieces"
   match Way.all[each(0..Way.all.size)] {
     :by_the_form => for label in ["New puzzle", "9", "Start listening"] { tab.click(label) }
     :by_a_bare_address => tab.visit("/")
-    :by_a_broken_link => tab.visit("/?puzzle=nine-keen-")
+    :by_a_broken_link => {
+      tab.visit("/?puzzle=nine-keen-")
+      tab.click("Back to my puzzle")
+    }
     :by_declining_a_link => {
       tab.visit("/?puzzle=six-keen-2")
       tab.click("Back to my puzzle")

@@ -1,4 +1,5 @@
 // The first screen.
+import ../play/visit
 import ../rules/game { Game }
 import ../rules/maker
 import ../rules/puzzle { Puzzle }
@@ -11,7 +12,14 @@ pub view Home() {
 
   <div class="hero">
     <div class="pitch">
-      <h2 tabindex="-1" autofocus>"You can't see these pieces. " <em>"You can hear them."</em></h2>
+      if visit.is_link_broken {
+        <p class="broken-link" tabindex="-1" autofocus>
+          "This link doesn't name a puzzle. Ask your friend for it again, or choose one here."
+        </p>
+      }
+      <h2 tabindex="-1" autofocus={not visit.is_link_broken}>
+        "You can't see these pieces. " <em>"You can hear them."</em>
+      </h2>
       <p>
         "Every edge is a little melody. Find the piece that sings it back upside down, and each join "
         "adds a phrase to a tune of your own. It's all played by ear and by keyboard, so blind and "

@@ -166,7 +166,7 @@ test "a link that has caught a period says that it's broken, until the player go
 }
 
 test "with nothing saved, a broken link says so, and the form starts the puzzle that's chosen" {
-  tab = open_tab("/?puzzle={each("nine-keen", "nine-keen-0", "ten-keen-1", "")}")
+  tab = open_tab("/?puzzle={each("nine-keen", "nine-keen-0", "ten-keen-1", "our-gentle-1", "")}")
   expect tab.is_visible(broken_link) and not tab.is_visible("Back to my puzzle")
   tab.click("6")
   tab.type("Puzzle number, 1 to 999", "5")
