@@ -76,8 +76,8 @@ Proved, of the scores and words that answer a move:
 Proved, of the keyboard:
 
 - A key isn't taken for the one in its US place if Ctrl, Alt or Meta is held, or if it types a letter
-  from A to Z, a digit, a comma, a period or a question mark. One that is keeps its Shift. Which key
-  it's taken for is only tested.
+  from A to Z, a digit, a comma, a period or a question mark. What the other keys are taken for is
+  only tested, and so is AltGr.
 
 The proofs stop at the score that's handed to the speaker, and don't cover play/session.stet's choice
 of which game, move and edge to answer, or when. The proof of the wait also assumes that the page
@@ -112,7 +112,8 @@ Only tested:
   and clipping. Under both speech settings, it hears that waiting music starts on time and that
   dropped music stays silent, and reads what the browser's voice is given to say.
 
-Not tried: a real screen reader, a real speech voice, a human ear, or any browser but Chromium.
+Not tried: a real screen reader, a real speech voice, a human ear, a real keyboard with another
+layout, or any browser but Chromium. So the wait for a screen reader is only an estimate.
 
 ## What was decided where the brief is silent
 
