@@ -20,8 +20,11 @@ on the board. There are buttons for a mouse or a finger too, and either can be d
 | Keys | |
 |-|-|
 | F, J, B | Hear the open edge, the piece in your hand, or both in turn |
+| A | Hear the wanted edge, which is what J would play with the right edge in hand |
 | 1 to 9, comma, period | Run along the edge that you heard last, a step at a time |
 | Left, Right, Up, Down | Pick up another piece, or turn this one |
+| S, Shift+S | Go to the next candidate, or the previous one |
+| X, Shift+X | Rule out the edge in hand and go to the next candidate, or clear this place's marks |
 | T | Try the two edges together |
 | K, N | Keep a piece nearby, or pick up the next nearby one |
 | E | Go to another open edge |
@@ -43,6 +46,28 @@ waiting, even a move in another tab. A single step under a finger always sounds 
 The focus follows a piece between the box and nearby. If a move removes what had the focus, or nothing
 had it, it goes to the bench, or to the closing heading once the puzzle is complete. Otherwise it
 stays where it is, even at the last join.
+
+### Searching the box
+
+Hear the wanted edge with A, and press S until you hear it again. X sets aside an edge that isn't it.
+None of this adds to the score.
+
+- A loose piece's edge is a **candidate** for the open edge if, with the piece lying that way in the
+  empty place, its straight edges are on the rim and its others aren't, it hasn't missed there, and
+  you haven't ruled it out there. The bench shows how many there are, and W ends with that.
+- Misses and marks count for the place and the way that the piece lies. So they hold at that place's
+  other open edges, and at no other place. "Tried" and the count of tries still go by the two edges.
+- S goes round in Right's order of pieces, and then by edges 1 to 4. It picks up and turns that piece
+  alone, and says its position first. With no candidates left, it moves nothing and plays nothing.
+- X marks the edge in hand if that's a candidate, and then does what S does. Shift+X clears this
+  place's marks but not its misses, and a hint clears the hinted piece's marks there.
+- A mark is only your opinion. The arrows, N and T still reach a marked edge, which is shown and
+  spoken as "ruled out", and it joins if it fits.
+- Marks are saved with the puzzle, and a fresh start clears them. An older save opens with none.
+
+Three things always hold. The edge that fits is a candidate unless you've ruled it out, and S reaches
+every candidate. The search depends on no unjoined shape beyond which edges are straight, unless the
+lamp is lit. And no mark can stop you from finishing, or change your score.
 
 ## The rules that it keeps
 
