@@ -13,6 +13,7 @@ pub const commands: List<Command<Order>> = [
   Command { id: :move(:hear_open), label: "Hear the open edge", keys: "f" },
   Command { id: :move(:hear_held), label: "Hear the piece in your hand", keys: "j" },
   Command { id: :move(:hear_both), label: "Hear both, one after the other", keys: "b" },
+  Command { id: :move(:hear_wanted), label: "Hear the wanted edge", keys: "a" },
   Command { id: :slide(:forward), label: "Feel the next step of that edge", keys: "." },
   Command { id: :slide(:back), label: "Feel the previous step", keys: "," },
   Command { id: :try_together, label: "Try the two together", keys: "t" },

@@ -17,7 +17,7 @@ test "each key is the one that README.md gives" {
     ("t", :try_together), ("k", :move(:keep_or_put_back)), ("n", :move(:next_nearby)),
     ("e", :move(:next_open_edge(:forward))), ("h", :move(:hint)), ("l", :move(:switch_lamp)),
     ("w", :move(:ask_where)), ("d", :move(:ask_board)), ("m", :move(:hear_tune)),
-    ("escape", :hush), ("?", :help),
+    ("escape", :hush), ("?", :help), ("a", :move(:hear_wanted)),
   ] {
     expect "{key_for(order)}" == key
   }
@@ -33,7 +33,13 @@ fn expect_steps_of_the_bench(score: Score, game: Game) {
     pair = game.pair() else panic("an edge was played after the end")
     held = game.puzzle.pieces[pair.held.cell].edges[Int(pair.held.side)][step]
     open = game.puzzle.pieces[pair.open.cell].edges[Int(pair.open.side)].reversed()[step]
-    expect beat.notes[0].pitch == scale[4 + if lane == :held { held } else { open }]
+    height = match lane {
+      :held => held
+      :wanted => -open
+      :open | :together => open
+    }
+
+    expect beat.notes[0].pitch == scale[4 + height]
     expect beat.is_rough() == (lane == :together and held + open != 0)
   }
 }

@@ -1,5 +1,5 @@
 // What each of the player's moves does to the game, and the words and sounds that answer it.
-import ../rules/edge { Edge, Height }
+import ../rules/edge { Edge, Height, answer_to }
 import ../rules/game { Direction, Game, Pair }
 import ../rules/grid { Cell, EdgeId }
 import ../sound/preferences { Narration }
@@ -13,6 +13,7 @@ pub type Move =
   | hear_open
   | hear_held
   | hear_both
+  | hear_wanted
   | turn(Direction)
   | next_piece(Direction)
   | pick_up(Cell)
@@ -78,6 +79,7 @@ pub fn make_move(edit game: Game, move: Move) {
   claim game.puzzle == old game.puzzle
   claim move == :hint or game.hinted == old game.hinted
   claim move == :switch_lamp or game.lamp == old game.lamp
+  claim if move == :hear_wanted { identical(game, old game) }
   claim if move is :pick_up(cell) and not game.is_placed(cell) { game.held()?.cell == cell }
   claim never panics
 
@@ -91,7 +93,7 @@ pub fn make_move(edit game: Game, move: Move) {
     :choose_open_edge(edge) => game.choose_open_edge(edge)
     :hint => game.take_hint()
     :switch_lamp => game.switch_lamp()
-    :hear_open | :hear_held | :hear_both | :ask_where | :ask_board | :hear_tune => {}
+    :hear_open | :hear_held | :hear_both | :hear_wanted | :ask_where | :ask_board | :hear_tune => {}
   }
 }
 
@@ -104,6 +106,7 @@ spec fn is_step(beat: Beat, game: Game, pair: Pair, lane: Lane, step: Int) -> Bo
     and match lane {
       :held => sings(beat, held[step])
       :open => sings(beat, open[open.size - 1 - step])
+      :wanted => sings(beat, -open[open.size - 1 - step])
       :together => sounds_contact(beat, held[step] + open[open.size - 1 - step])
     }
 }
@@ -137,6 +140,8 @@ pub fn reply_to(move: Move, game: Game, pace: Pace) -> Reply {
     (:hear_held | :turn(_) | :next_piece(_) | :pick_up(_) | :next_nearby | :hint, some(pair)) =>
       is_melody(result.score, game, pair, :held) and result.lane == :held
     (:hear_both, some(pair)) => is_both_melodies(result.score, game, pair) and result.lane == :held
+    (:hear_wanted, some(pair)) =>
+      is_melody(result.score, game, pair, :wanted) and result.lane == :wanted
   }
 
   // No move goes unanswered, and none is let off the wait for its words.
@@ -151,6 +156,7 @@ pub fn reply_to(move: Move, game: Game, pace: Pace) -> Reply {
     (:hear_open, some(pair)) => hearing(game, pair, :open, pace, "")
     (:hear_held, some(pair)) => hearing(game, pair, :held, pace, "")
     (:hear_both, some(pair)) => call_and_answer(game, pair, pace)
+    (:hear_wanted, some(pair)) => hearing(game, pair, :wanted, pace, "")
     (:switch_lamp, some(pair)) => Reply { words: lamp_switched(game, pair) }
     (:keep_or_put_back, _) => Reply { words: kept_or_put_back(game) }
     (:next_nearby, _) if not game.loose.any(piece => piece.is_nearby) => Reply {
@@ -180,15 +186,18 @@ pub fn heights_along(game: Game, pair: Pair, lane: Lane) -> Edge {
   require pair.held.cell < game.puzzle.pieces.size and pair.open.cell < game.puzzle.pieces.size
   claim result.size == game.puzzle.recipe.difficulty.steps
   claim every step, height in result {
-    height
-      == if lane == :open {
-        game.puzzle.edge(pair.open)[result.size - 1 - step]
-      } else {
-        game.puzzle.edge(pair.held)[step]
-      }
+    height == match lane {
+      :open => game.puzzle.edge(pair.open)[result.size - 1 - step]
+      :wanted => -game.puzzle.edge(pair.open)[result.size - 1 - step]
+      :held | :together => game.puzzle.edge(pair.held)[step]
+    }
   }
 
-  if lane == :open { game.puzzle.edge(pair.open).reversed() } else { game.puzzle.edge(pair.held) }
+  match lane {
+    :open => game.puzzle.edge(pair.open).reversed()
+    :wanted => answer_to(game.puzzle.edge(pair.open))
+    :held | :together => game.puzzle.edge(pair.held)
+  }
 }
 
 pub fn steps_of(game: Game, pair: Pair, lane: Lane, pace: Pace) -> Score {
@@ -202,10 +211,10 @@ pub fn steps_of(game: Game, pair: Pair, lane: Lane, pace: Pace) -> Score {
 
 // A finger on one step. Edges that haven't been tried can't be felt together, so it's then on the
 // held one.
-pub fn touch(game: Game, wanted: Lane, step: Int, pace: Pace) -> Reply {
+pub fn touch(game: Game, asked: Lane, step: Int, pace: Pace) -> Reply {
   claim never panics
   claim if game.pair() is some(pair) and 0 <= step < game.puzzle.recipe.difficulty.steps {
-    felt = if wanted == :together and not game.misses.has(pair) { Lane.held } else { wanted }
+    felt = if asked == :together and not game.misses.has(pair) { Lane.held } else { asked }
     result.score.size == 1
       and is_step(result.score[0], game, pair, felt, step)
       and result.is_one_step
@@ -220,7 +229,7 @@ pub fn touch(game: Game, wanted: Lane, step: Int, pace: Pace) -> Reply {
   }
 
   pair = game.pair() else return Reply { words: words.whereabouts(game) }
-  lane = if wanted == :together and not game.has_missed() { Lane.held } else { wanted }
+  lane = if asked == :together and not game.has_missed() { Lane.held } else { asked }
   steps = steps_of(game, pair, lane, pace)
   beat = steps.get(step) else return Reply { words: "These edges have {steps.size} steps." }
   if lane == :together {

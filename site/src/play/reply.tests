@@ -101,3 +101,18 @@ test words_of_miss {
   1, :bottom => "No fit. Collides at steps 3 and 4. Gaps at steps 1, 2 and 5."
   3, :left   => "No fit. Collides at steps 1, 2, 4 and 5. Gaps at step 3."
 }
+
+test "A answers as J would with the right edge in hand, whatever is in hand" (recipe: Recipe) {
+  var game = Game(maker.make(recipe))
+  if each(true, false) { game.switch_lamp() }
+  while not game.is_complete() {
+    wanted = answer(edit game, :hear_wanted)
+    game.take_hint()
+    while game.pair() is some(pair) and not game.pair_fits(pair) { game.turn(:forward) }
+    held = answer(edit game, :hear_held)
+    expect wanted.words == held.words
+    expect wanted.score.map(beat => (beat.notes, beat.wait_ms))
+      == held.score.map(beat => (beat.notes, beat.wait_ms))
+    game.try_together()
+  }
+}

@@ -118,7 +118,7 @@ test "the finished tune waits for the last message" {
 test "a melody that cuts a miss short waits for the verdict, which is read in full" {
   (narration, ms_per_letter) = each((Narration.screen_reader, 40), (:aloud, 75), (:on_screen, 0))
   tab = start_with(narration)
-  press_keys(tab, "t {each("f", "j", "b")}")
+  press_keys(tab, "t {each("f", "j", "b", "a")}")
   expect said(tab).starts_with("No fit. Collides at")
   expect silence_ms() == said(tab).char_count() * ms_per_letter
   if narration == :aloud { expect Speaker.say.calls.last()?.args.words == said(tab) }

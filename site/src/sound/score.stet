@@ -9,8 +9,9 @@ pub type Voice = flute | marimba | flutter | buzz | tick | bell | harp | bass
 // to 100.
 pub data Note { voice: Voice, pitch: Int, length_ms: Int, loudness: Int = 100, pan: Int = 0 }
 
-// The player can listen to the open edge, to the held one, or to the two pressed together.
-pub type Lane = open | held | together
+// The player can listen to the open edge, to the held one, to the two pressed together, or to the
+// edge that the open one wants.
+pub type Lane = open | held | together | wanted
 
 // What's sounding, so that the page can light it up.
 pub type Spot = step(lane: Lane, step: Int) | phrase(index: Int, note: Int)

@@ -61,6 +61,9 @@ view OpenEdge(game: Game, pair: Pair) {
       <KeyButton order={:move(:hear_open)} aria-label="Listen to the open edge">
         <Icon name={icons.ear}/>"Listen"
       </KeyButton>
+      <KeyButton order={:move(:hear_wanted)} aria-label="Listen to the wanted edge">
+        <Icon name={icons.ear}/>"Wanted"
+      </KeyButton>
       <KeyButton order={:move(:next_open_edge(:forward))} aria-label="Next edge">
         "Next edge"
       </KeyButton>

@@ -1,5 +1,5 @@
 import test_tabs { BrowserTab, css, wait }
-import ../helpers { QuietSpeaker, heard, open_small_puzzle, press_keys, said }
+import ../helpers { QuietSpeaker, heard, open_small_puzzle, press_keys, said, start_first_puzzle }
 import ../sound/speaker { Speaker }
 import ./outline { curve_ends }
 
@@ -106,4 +106,25 @@ test "the listening buttons play the held edge, and then both" {
   expect heard() == [69, 62, 69, 79, 64, 59]
   tab.click("Hear both")
   expect heard() == [69, 67, 69, 74, 79, 71, 69, 62, 69, 79, 64, 59]
+}
+
+test "A plays the wanted edge, leaves it under the finger, and changes nothing" {
+  tab = start_first_puzzle()
+  (greeting, save) = (said(tab), tab.stored(:local, "game"))
+  tab.press("f")
+  expect heard() == [69, 59, 69, 67, 79, 71]
+  if each(true, false) { tab.press("a") } else { tab.click("Listen to the wanted edge") }
+  expect heard() == [69, 79, 69, 71, 59, 67] and said(tab) == greeting
+  wait(750ms)
+  expect tab.texts(css(".open.sounding")) == ["2"] and tab.count(css(".sounding")) == 1
+  for (key, pitch) in [("4", 59), (".", 67), (",", 59)] {
+    tab.press(key)
+    expect heard() == [pitch]
+  }
+
+  expect tab.stored(:local, "game") == save
+  press_keys(tab, "l a")
+  expect said(tab) == "Heights 4, 0, 1, −4, −1."
+  tab.press("4")
+  expect said(tab) == "Step 4, height −4."
 }

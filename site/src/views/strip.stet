@@ -42,8 +42,11 @@ pub view Strip(lane: Lane, steps: Int, shape: Edge?) {
   </Fingerboard>
 }
 
+// The wanted edge has no strip, so it lights the steps that it answers.
 fn is_sounding(lane: Lane, step: Int) -> Bool {
-  player.sounding == :step(lane, step) or player.sounding == :step(:together, step)
+  player.sounding == :step(lane, step)
+    or player.sounding == :step(:together, step)
+    or (lane == :open and player.sounding == :step(:wanted, step))
 }
 
 // Marks the gaps and collisions between two edges. While they're first pressed together, each mark
