@@ -46,7 +46,7 @@ test "moving on during a miss still counts it, and says so" {
   wait(5s)
   expect said(tab) == "No fit. Dove, edge 2."
   tab.press("w")
-  expect said(tab).ends_with("after 1 try.")
+  expect said(tab).ends_with("after 1 try. 2 candidates.")
 }
 
 test "a key during a fit makes the join, and isn't passed on to the next piece" {
@@ -55,7 +55,8 @@ test "a key during a fit makes the join, and isn't passed on to the next piece" 
   wait(5s)
   expect said(tab).starts_with("Joined! Robin")
   tab.press("w")
-  expect said(tab).ends_with("In hand: Dove, edge 1. Nothing is nearby. 2 to go, after 1 try.")
+  expect said(tab)
+    .ends_with("In hand: Dove, edge 1. Nothing is nearby. 2 to go, after 1 try. 2 candidates.")
 }
 
 test "E and Shift+E go round the open edges in opposite directions" {
@@ -92,7 +93,8 @@ test "a try is dropped if another tab moves the pieces in the middle of it" {
   wait(each(100ms, 5s))
   tab.press("w")
   expect said(tab)
-    == "Open edge: Right of Wren. In hand: Lark, edge 1. Nothing is nearby. 3 to go, after 0 tries."
+    == "Open edge: Right of Wren. In hand: Lark, edge 1. Nothing is nearby. 3 to go, after 0 tries. "
+      + "3 candidates."
 }
 
 test "a key acts on the newest save, even if this tab hasn't heard of it" {

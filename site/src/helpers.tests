@@ -28,8 +28,10 @@ pub fn open_small_puzzle() -> BrowserTab {
 }
 
 // Gentle no. 1, with Puffin on the board. Cardinal is in hand, and Magpie and Oriole come after it.
-pub fn start_first_puzzle() -> BrowserTab {
-  tab = open_tab("/?puzzle=four-gentle-1")
+pub fn start_first_puzzle() -> BrowserTab { start_puzzle("four-gentle-1") }
+
+pub fn start_puzzle(code: Str) -> BrowserTab {
+  tab = open_tab("/?puzzle={code}")
   tab.click("Start listening")
   tab
 }

@@ -21,6 +21,12 @@ pub const commands: List<Command<Order>> = [
   Command { id: :move(:turn(:back)), label: "Turn to the previous edge", keys: "down" },
   Command { id: :move(:next_piece(:forward)), label: "Pick up the next piece", keys: "right" },
   Command { id: :move(:next_piece(:back)), label: "Pick up the previous piece", keys: "left" },
+  Command { id: :move(:next_candidate(:forward)), label: "Go to the next candidate", keys: "s" },
+  Command {
+    id: :move(:next_candidate(:back)),
+    label: "Go to the previous candidate",
+    keys: "shift+s",
+  },
   Command { id: :move(:keep_or_put_back), label: "Keep it nearby, or put it back", keys: "k" },
   Command { id: :move(:next_nearby), label: "Pick up the next nearby piece", keys: "n" },
   Command { id: :move(:next_open_edge(:forward)), label: "Go to the next open edge", keys: "e" },

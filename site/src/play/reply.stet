@@ -2,6 +2,7 @@
 import ../rules/edge { Edge, Height, answer_to }
 import ../rules/game { Direction, Game, Pair }
 import ../rules/grid { Cell, EdgeId }
+import ../rules/search
 import ../sound/preferences { Narration }
 import ../sound/score {
   Beat, Lane, Pace, Score, lead_in, level_pitch, press, rest, sings, sounds_contact, trace,
@@ -19,6 +20,7 @@ pub type Move =
   | pick_up(Cell)
   | keep_or_put_back
   | next_nearby
+  | next_candidate(Direction)
   | next_open_edge(Direction)
   | choose_open_edge(EdgeId)
   | hint
@@ -89,6 +91,7 @@ pub fn make_move(edit game: Game, move: Move) {
     :pick_up(cell) => game.pick_up(cell)
     :keep_or_put_back => game.keep_or_put_back()
     :next_nearby => game.pick_up_next_nearby()
+    :next_candidate(direction) => search.pick_up_candidate(edit game, direction)
     :next_open_edge(direction) => game.choose_next_open_edge(direction)
     :choose_open_edge(edge) => game.choose_open_edge(edge)
     :hint => game.take_hint()
@@ -135,6 +138,11 @@ pub fn reply_to(move: Move, game: Game, pace: Pace) -> Reply {
     (_, none) | (:ask_where | :ask_board | :switch_lamp | :keep_or_put_back, _) =>
       result.score.is_empty()
     (:next_nearby, _) if game.loose.all(piece => not piece.is_nearby) => result.score.is_empty()
+    (:next_candidate(_), some(pair)) => if search.position(game) is none {
+      result.score.is_empty()
+    } else {
+      is_melody(result.score, game, pair, :held) and result.lane == :held
+    }
     (:hear_open | :next_open_edge(_) | :choose_open_edge(_), some(pair)) =>
       is_melody(result.score, game, pair, :open) and result.lane == :open
     (:hear_held | :turn(_) | :next_piece(_) | :pick_up(_) | :next_nearby | :hint, some(pair)) =>
@@ -165,6 +173,7 @@ pub fn reply_to(move: Move, game: Game, pace: Pace) -> Reply {
     (:turn(_) | :next_piece(_) | :pick_up(_) | :next_nearby, some(pair)) => {
       hearing(game, pair, :held, pace, "{words.in_hand(game)}.")
     }
+    (:next_candidate(_), some(pair)) => candidate_found(game, pair, pace)
     (:hint, some(pair)) => {
       hearing(
         game,
@@ -274,6 +283,14 @@ fn call_and_answer(game: Game, pair: Pair, pace: Pace) -> Reply {
     score: call.score + [rest(pace.step_ms)] + answer.score,
     lane: :held,
   }
+}
+
+// The search leaves a candidate in hand, if there is one.
+fn candidate_found(game: Game, pair: Pair, pace: Pace) -> Reply {
+  position = search.position(game)
+    else return Reply { words: "No candidates left. Press Shift X to clear your marks here." }
+  name = "{position + 1} of {search.candidates(game).size}. {words.in_hand(game)}."
+  hearing(game, pair, :held, pace, name)
 }
 
 fn lamp_switched(game: Game, pair: Pair) -> Text {

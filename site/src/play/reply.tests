@@ -59,7 +59,7 @@ test "the player can ask where they are" {
   game.keep_or_put_back()
   expect answer(edit game, :ask_where).words
     == "Open edge: Right of Wren. In hand: Robin, edge 1, nearby. Nearby: Dove and Robin. "
-      + "3 to go, after 0 tries and 1 hint."
+      + "3 to go, after 0 tries and 1 hint. 3 candidates."
   expect answer(edit game, :keep_or_put_back).words == "Robin is back in the box."
 }
 

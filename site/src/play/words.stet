@@ -3,6 +3,7 @@
 import ../rules/edge { Height, Overlap, misfit }
 import ../rules/game { Game, Loose, Pair }
 import ../rules/grid { Cell, EdgeId, Side }
+import ../rules/search
 
 table beside(side: Side) -> Str {
   :top    => "Above"
@@ -136,12 +137,16 @@ pub fn tally(game: Game) -> Text {
   if game.lamp == :never_lit { listed(parts) } else { "{listed(parts)}, with the lamp" }
 }
 
+pub fn candidates(game: Game) -> Text {
+  search.candidates(game).size.with_noun("candidate", "candidates")
+}
+
 pub fn whereabouts(game: Game) -> Text {
   pair = game.pair() else return "The puzzle is complete, in {tally(game)}."
   nearby: List<Text> =
     game.loose.filter(piece => piece.is_nearby).map(piece => game.bird(piece.cell).title)
   kept = if nearby.is_empty() { "Nothing is nearby" } else { "Nearby: {listed(nearby)}" }
-  "{facing(game, pair)} {kept}. {game.loose.size} to go, after {tally(game)}."
+  "{facing(game, pair)} {kept}. {game.loose.size} to go, after {tally(game)}. {candidates(game)}."
 }
 
 pub fn board(game: Game) -> Text {

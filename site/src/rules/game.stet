@@ -13,6 +13,9 @@ pub type Turns = Int where 0 <= it < 4
 // A piece that isn't on the board yet. It stays turned as it was left.
 pub data Loose is Json { key cell: Cell, turns: Turns = 0, is_nearby: Bool = false }
 
+// Where an edge comes among those of the loose pieces, which go in order with four edges each.
+pub type Rank = Size
+
 // An open edge of the board, and the edge of a loose piece that's held up to it.
 pub data Pair is Json { open: EdgeId, held: EdgeId }
 
@@ -182,10 +185,18 @@ pub fn Game.pair(self) -> Pair? {
     pair.open == @open and @open_edges().has(pair.open) and pair.held.cell == @held()?.cell
   }
 
-  piece = try @held()
-  first_side = @puzzle.pieces[piece.cell].first_side
-  side = Side.all[(Int(first_side) + piece.turns) % 4]
-  Pair { open: @open, held: EdgeId { cell: piece.cell, side } }
+  @pair_with(try @held_rank())
+}
+
+pub fn Game.held_rank(self) -> Rank? { 4 * @hand + (try @held()).turns }
+
+// The two edges that would face each other with that one in hand.
+pub fn Game.pair_with(self, rank: Rank) -> Pair {
+  require rank < 4 * @loose.size
+
+  cell = @loose[rank / 4].cell
+  side = Side.all[(Int(@puzzle.pieces[cell].first_side) + rank % 4) % 4]
+  Pair { open: @open, held: EdgeId { cell, side } }
 }
 
 // Whether the edges that face each other have been tried before.
@@ -258,6 +269,14 @@ pub fn Game.turn(edit self, direction: Direction) {
 
 pub fn Game.pick_up(edit self, cell: Cell) {
   @hand = @loose.find_where(piece => piece.cell == cell) else return
+}
+
+// Picks up a piece and turns it to that edge.
+pub fn Game.pick_up_edge(edit self, rank: Rank) {
+  require rank < 4 * @loose.size
+
+  @hand = rank / 4
+  @loose[@hand].turns = rank % 4
 }
 
 pub fn Game.pick_up_next(edit self, direction: Direction) {

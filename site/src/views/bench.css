@@ -17,6 +17,9 @@
 .actions { justify-content: center; margin-top: 1rem; }
 .actions :global(.primary) { min-width: 13rem; }
 
+.search { display: flex; flex-wrap: wrap; align-items: center; gap: 0.5rem; margin-top: 0.5rem; padding: 0.5rem 1.25rem; border-radius: 1rem; background: var(--panel); }
+.count { flex: 1 1 auto; margin: 0; color: var(--held); }
+
 .portrait { position: relative; width: 4.25rem; height: 4.25rem; border-radius: 0.6rem; }
 .upper .portrait { background: linear-gradient(#7a74b8, #f3a2a0); }
 .portrait .unseen { position: absolute; inset: 0.95rem; }
@@ -41,8 +44,8 @@
 }
 
 @media (max-width: 36rem) {
-  .upper .slab, .lower .slab { padding-inline: 0.75rem; }
+  .upper .slab, .lower .slab, .search { padding-inline: 0.75rem; }
   .buttons { flex: 1 1 100%; }
-  .buttons :global(button), .actions :global(button) { flex: 1 1 auto; }
+  .buttons :global(button), .search :global(button), .actions :global(button) { flex: 1 1 auto; }
   .actions :global(.primary) { order: -1; min-width: 100%; min-height: 2.75rem; }
 }

@@ -34,6 +34,7 @@ pub view Bench(game: Game, pair: Pair, piece: Loose) {
       <Hand game={game} piece={piece}/>
     </div>
   </div>
+  <Search game={game}/>
   <div class="actions">
     <KeyButton order={:move(:hear_both)} aria-label="Hear both">"Hear both"</KeyButton>
     <KeyButton order={:try_together} class="primary" aria-label="Try together">
@@ -98,5 +99,14 @@ view Hand(game: Game, piece: Loose) {
       <KeyButton order={:move(:turn(:forward))} aria-label="Turn">"Turn"</KeyButton>
       <KeyButton order={:move(:keep_or_put_back)} aria-label={@keep_label}>{@keep_label}</KeyButton>
     </div>
+  </div>
+}
+
+view Search(game: Game) {
+  <div class="search">
+    <p class="count">{words.candidates(game)}</p>
+    <KeyButton order={:move(:next_candidate(:forward))} aria-label="Next candidate">
+      "Next candidate"
+    </KeyButton>
   </div>
 }
