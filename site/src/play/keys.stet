@@ -27,6 +27,8 @@ pub const commands: List<Command<Order>> = [
     label: "Go to the previous candidate",
     keys: "shift+s",
   },
+  Command { id: :move(:rule_out), label: "Rule this edge out, and go on", keys: "x" },
+  Command { id: :move(:clear_marks), label: "Clear this place's marks", keys: "shift+x" },
   Command { id: :move(:keep_or_put_back), label: "Keep it nearby, or put it back", keys: "k" },
   Command { id: :move(:next_nearby), label: "Pick up the next nearby piece", keys: "n" },
   Command { id: :move(:next_open_edge(:forward)), label: "Go to the next open edge", keys: "e" },

@@ -21,6 +21,8 @@ pub type Move =
   | keep_or_put_back
   | next_nearby
   | next_candidate(Direction)
+  | rule_out
+  | clear_marks
   | next_open_edge(Direction)
   | choose_open_edge(EdgeId)
   | hint
@@ -75,7 +77,8 @@ pub fn Reply.score_to_play(self, narration: Narration) -> Score {
   [rest(wait_ms)] + @score
 }
 
-pub fn make_move(edit game: Game, move: Move) {
+// Returns the move to answer, since with nothing to rule out, X only does what S does.
+pub fn make_move(edit game: Game, move: Move) -> Move {
   // Only a try can put a piece on the board or miss. A hint or the lamp has to be asked for.
   claim game.joins == old game.joins and game.misses == old game.misses
   claim game.puzzle == old game.puzzle
@@ -92,12 +95,16 @@ pub fn make_move(edit game: Game, move: Move) {
     :keep_or_put_back => game.keep_or_put_back()
     :next_nearby => game.pick_up_next_nearby()
     :next_candidate(direction) => search.pick_up_candidate(edit game, direction)
+    :rule_out => if not search.rule_out(edit game) { return :next_candidate(:forward) }
+    :clear_marks => game.clear_marks()
     :next_open_edge(direction) => game.choose_next_open_edge(direction)
     :choose_open_edge(edge) => game.choose_open_edge(edge)
     :hint => game.take_hint()
     :switch_lamp => game.switch_lamp()
     :hear_open | :hear_held | :hear_both | :hear_wanted | :ask_where | :ask_board | :hear_tune => {}
   }
+
+  move
 }
 
 // The beat is one step of the seam, counted along the held edge. This reads the puzzle for itself.
@@ -135,10 +142,10 @@ pub fn reply_to(move: Move, game: Game, pace: Pace) -> Reply {
   // Each move plays the edge that it's about, and leaves that edge under the finger.
   claim match (move, game.pair()) {
     (:hear_tune, _) => result.score == tune.whole_tune(game)
-    (_, none) | (:ask_where | :ask_board | :switch_lamp | :keep_or_put_back, _) =>
+    (_, none) | (:ask_where | :ask_board | :switch_lamp | :keep_or_put_back | :clear_marks, _) =>
       result.score.is_empty()
     (:next_nearby, _) if game.loose.all(piece => not piece.is_nearby) => result.score.is_empty()
-    (:next_candidate(_), some(pair)) => if search.position(game) is none {
+    (:next_candidate(_) | :rule_out, some(pair)) => if search.position(game) is none {
       result.score.is_empty()
     } else {
       is_melody(result.score, game, pair, :held) and result.lane == :held
@@ -174,6 +181,11 @@ pub fn reply_to(move: Move, game: Game, pace: Pace) -> Reply {
       hearing(game, pair, :held, pace, "{words.in_hand(game)}.")
     }
     (:next_candidate(_), some(pair)) => candidate_found(game, pair, pace)
+    (:rule_out, some(pair)) => {
+      found = candidate_found(game, pair, pace)
+      Reply { ..found, words: "Ruled out. {found.words}" }
+    }
+    (:clear_marks, _) => Reply { words: "Marks cleared. {words.candidates(game)}." }
     (:hint, some(pair)) => {
       hearing(
         game,

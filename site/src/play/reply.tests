@@ -5,8 +5,8 @@ import ../rules/puzzle { small_puzzle }
 import ../rules/recipe { Recipe }
 
 fn answer(edit game: Game, move: Move) -> Reply {
-  make_move(edit game, move)
-  reply_to(move, game, :steady)
+  made = make_move(edit game, move)
+  reply_to(made, game, :steady)
 }
 
 fn try_together(edit game: Game) -> Reply {

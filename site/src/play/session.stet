@@ -55,8 +55,8 @@ fn catch_up() {
 
 pub fn make(move: Move) {
   miss = cut_try_short() else return
-  @saved.change(it => make_move(edit it, move))
-  present(reply_to(move, @game, @pace).after(miss))
+  made = @saved.change(it => make_move(edit it, move))
+  present(reply_to(made, @game, @pace).after(miss))
 }
 
 // Sounds one step. Without `on_lane`, that's a step of the edge that was heard last.

@@ -35,6 +35,7 @@ pub fn in_hand(game: Game) -> Text {
   var words = loose_piece(game, piece)
   if piece.is_nearby { words.add(", nearby") }
   if game.has_missed() { words.add(", tried") }
+  if game.is_ruled_out() { words.add(", ruled out") }
   words
 }
 

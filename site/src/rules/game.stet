@@ -4,6 +4,7 @@ import json { Json }
 import ./birds { Bird }
 import ./edge { Overlap, fits, overlaps }
 import ./grid { Cell, EdgeId, Grid, Side }
+import ./placement { Placement, placement_of }
 import ./puzzle { Puzzle }
 
 must only panic explicitly
@@ -37,6 +38,8 @@ pub type Game {
   pub readonly misses: List<Pair> = [],
   pub readonly hinted: List<Cell> = [],
   pub readonly lamp: Lamp = :never_lit,
+  // What the player has ruled out. That's only their opinion, so it needn't be right.
+  pub readonly marks: List<Placement> = [],
 }
   // No piece is lost or doubled: each is the first one, or loose, or was placed by one join.
   claim 1 + @loose.size + @joins.size == @puzzle.pieces.size
@@ -93,7 +96,7 @@ pub Game is Json
 
 pub fn Game.new(take puzzle: Puzzle) -> Game {
   claim result.puzzle == puzzle and result.joins.is_empty() and result.tries() == 0
-  claim result.hinted.is_empty() and result.lamp == :never_lit
+  claim result.hinted.is_empty() and result.lamp == :never_lit and result.marks.is_empty()
 
   var loose = List.filled_by(puzzle.pieces.size - 1, index => Loose { cell: index + 1 })
 
@@ -202,6 +205,11 @@ pub fn Game.pair_with(self, rank: Rank) -> Pair {
 // Whether the edges that face each other have been tried before.
 pub fn Game.has_missed(self) -> Bool { @misses.any(miss => miss == @pair()) }
 
+// How the piece in hand would lie in the empty place.
+fn Game.placement(self) -> Placement? { placement_of(@grid(), try @pair()) }
+
+pub fn Game.is_ruled_out(self) -> Bool { @marks.any(mark => mark == @placement()) }
+
 pub fn Game.pair_fits(self, pair: Pair) -> Bool {
   require pair.held.cell < @puzzle.pieces.size and pair.open.cell < @puzzle.pieces.size
 
@@ -226,7 +234,7 @@ pub fn Game.try_together(edit self) {
       identical(self, Game { ..old self, misses: @misses }) and @misses == old @misses + [pair]
   }
 
-  claim @hinted == old @hinted and @lamp == old @lamp
+  claim @hinted == old @hinted and @lamp == old @lamp and @marks == old @marks
 
   // It goes by shape, and yet never refuses the right edge or takes a wrong one.
   claim if old @pair() is some(pair) {
@@ -337,19 +345,41 @@ pub fn Game.choose_next_open_edge(edit self, direction: Direction) {
   @choose_open_edge(edges[step_round(index, direction, edges.size)])
 }
 
+pub fn Game.mark(edit self) {
+  claim identical(self, Game { ..old self, marks: @marks })
+
+  if @placement() is some(placement) { @marks.push(placement) }
+}
+
+pub fn Game.clear_marks(edit self) {
+  claim identical(self, Game { ..old self, marks: @marks })
+  claim if @pair() is some(pair) and @grid().partner(pair.open) is some(gap) {
+    @marks == (old @marks).filter(mark => mark.place != gap.cell)
+  }
+
+  place = @placement()?.place else return
+  @marks.retain(mark => mark.place != place)
+}
+
 // Picks up the piece that belongs at the open edge, and leaves the player to find its right edge.
 pub fn Game.take_hint(edit self) {
   claim if @pair() is some(pair) { @grid().partner(pair.open)?.cell == pair.held.cell }
-  claim identical(self, Game { ..old self, hand: @hand, hinted: @hinted })
+  claim identical(self, Game { ..old self, hand: @hand, hinted: @hinted, marks: @marks })
   claim match @held() {
     some(piece) if not (old @hinted).has(piece.cell) => @hinted == old @hinted + [piece.cell]
     else => @hinted == old @hinted
+  }
+
+  // It clears that piece's marks at this place, and no others.
+  claim if @placement() is some(hinted) {
+    @marks == (old @marks).filter(mark => mark.place != hinted.place or mark.piece != hinted.piece)
   }
 
   if @is_complete() { return }
   partner = @grid().partner(@open) else panic("an open edge has no partner")
   @pick_up(partner.cell)
   if not @hinted.has(partner.cell) { @hinted.push(partner.cell) }
+  @marks.retain(mark => mark.place != partner.cell or mark.piece != partner.cell)
 }
 
 pub fn Game.switch_lamp(edit self) {

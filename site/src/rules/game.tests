@@ -78,6 +78,7 @@ type Move =
   | next_nearby
   | next_open_edge(Direction)
   | hint
+  | mark
   | try_together
   | join
 
@@ -95,6 +96,7 @@ test "whatever has been done, the puzzle can be saved, and finished without anot
       :next_nearby => game.pick_up_next_nearby()
       :next_open_edge(direction) => game.choose_next_open_edge(direction)
       :hint => game.take_hint()
+      :mark => game.mark()
       :try_together => game.try_together()
       :join => if not game.is_complete() { join_one(edit game) }
     }

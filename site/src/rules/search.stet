@@ -6,6 +6,7 @@ fn is_candidate(game: Game, pair: Pair) -> Bool {
   placement = placement_of(game.grid(), pair)
   placement.suits_the_rim(game.puzzle)
     and not game.misses.any(miss => placement_of(game.grid(), miss) == placement)
+    and not game.marks.has(placement)
 }
 
 // The candidates for the open edge, in order.
@@ -31,4 +32,13 @@ pub fn pick_up_candidate(edit game: Game, direction: Direction) {
   }
 
   if next is some(rank) { game.pick_up_edge(rank) }
+}
+
+// Marks the edge in hand and goes on. Returns false if that wasn't a candidate, and so has no mark
+// to get.
+pub fn rule_out(edit game: Game) -> Bool {
+  was_candidate = position(game) is not none
+  if was_candidate { game.mark() }
+  pick_up_candidate(edit game, :forward)
+  was_candidate
 }

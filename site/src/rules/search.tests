@@ -8,7 +8,7 @@ import ./recipe { Recipe }
 // edges at the top, the right, the bottom and the left.
 data Lying { row: Int, column: Int, bird: Bird, numbers: List<Int> }
 
-data Model { misses: List<Lying> = [] }
+data Model { misses: List<Lying> = [], marks: List<Lying> = [] }
 
 // Turns a piece in the empty place until that edge faces the open one.
 fn lay(game: Game, bird: Bird, number: Int) -> Lying {
@@ -33,7 +33,8 @@ fn Model.allows(self, game: Game, bird: Bird, number: Int) -> Bool {
     lying.row == game.grid().rows - 1,
     lying.column == 0,
   ]
-  lying.numbers.map(other => sounds_level(game, bird, other)) == rim and not @misses.has(lying)
+  lying.numbers.map(other => sounds_level(game, bird, other)) == rim
+    and not (@misses + @marks).has(lying)
 }
 
 fn loose_edges(game: Game) -> List<(Bird, Int)> {
@@ -54,7 +55,18 @@ fn Model.next(self, game: Game, direction: Direction) -> (Bird, Int) {
   ) else in_hand(game)
 }
 
-type Step = search(Direction) | turn | next_piece | next_open_edge | try_together | join
+fn Lying.shares_place(self, other: Lying) -> Bool { @row == other.row and @column == other.column }
+
+type Step =
+  | search(Direction)
+  | rule_out
+  | clear_marks
+  | hint
+  | turn
+  | next_piece
+  | next_open_edge
+  | try_together
+  | join
 
 test "whatever is played, the candidates and their order are those of a plain model" (
   recipe: Recipe,
@@ -63,6 +75,8 @@ test "whatever is played, the candidates and their order are those of a plain mo
   var game = Game(make(recipe)), model = Model {}
   for step in steps {
     (bird, number) = in_hand(game)
+    lying = lay(game, bird, number)
+    expect game.is_ruled_out() == model.marks.has(lying)
     match step {
       :search(direction) => {
         (wanted, before) = (model.next(game, direction), copy game.loose)
@@ -70,11 +84,25 @@ test "whatever is played, the candidates and their order are those of a plain mo
         expect in_hand(game) == wanted
         expect before.all(piece => game.loose.has(piece) or game.bird(piece.cell) == wanted.0)
       }
+      :rule_out => {
+        is_allowed = model.allows(game, bird, number)
+        if is_allowed { model.marks.push(lying) }
+        wanted = model.next(game, :forward)
+        expect rule_out(edit game) == is_allowed and in_hand(game) == wanted
+      }
+      :clear_marks => {
+        game.clear_marks()
+        model.marks.retain(mark => not mark.shares_place(lying))
+      }
+      :hint => {
+        game.take_hint()
+        model.marks.retain(mark => not mark.shares_place(lying) or mark.bird != in_hand(game).0)
+      }
       :turn => game.turn(:forward)
       :next_piece => game.pick_up_next(:forward)
       :next_open_edge => game.choose_next_open_edge(:forward)
       :try_together => {
-        (lying, joins) = (lay(game, bird, number), game.joins.size)
+        joins = game.joins.size
         game.try_together()
         if game.joins.size == joins { model.misses.push(lying) }
       }

@@ -89,6 +89,7 @@ view Hand(game: Game, piece: Loose) {
     <p class="name">
       <small>
         if game.has_missed() { "In your hand · tried" } else { "In your hand" }
+        if game.is_ruled_out() { " · ruled out" }
       </small>
       <strong>{words.loose_piece(game, piece)}</strong>
     </p>
@@ -108,5 +109,7 @@ view Search(game: Game) {
     <KeyButton order={:move(:next_candidate(:forward))} aria-label="Next candidate">
       "Next candidate"
     </KeyButton>
+    <KeyButton order={:move(:rule_out)} aria-label="Rule out">"Rule out"</KeyButton>
+    <KeyButton order={:move(:clear_marks)} aria-label="Clear marks">"Clear marks"</KeyButton>
   </div>
 }
