@@ -125,7 +125,8 @@ pub fn greeting(game: Game) -> Text {
   pair = game.pair()
     else return "The puzzle is complete. To hear its tune, press M or the Play your tune button."
   "{facing(game, pair)} Hear them with F and J. Change pieces with Left and Right, and turn with Up. "
-    + "When one is the other upside down, press T."
+    + "When one is the other upside down, press T. Or hear the wanted edge with A, and search for it "
+    + "with S. X rules an edge out, and Shift X clears your marks."
 }
 
 fn facing(game: Game, pair: Pair) -> Text {

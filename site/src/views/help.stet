@@ -15,6 +15,12 @@ pub view Help(on.close) {
         "and turn the loose pieces until one answers it, and try the two together. Listening is "
         "free, but tries are counted, and so are hints. A soft note before each edge gives its level."
       </p>
+      <p>
+        "To search the box, hear the wanted edge with A, and press S until you hear it again. S goes "
+        "round the candidates, which are the edges that would put just a piece's straight sides on the "
+        "rim, and haven't missed at this place. X marks one as ruled out here, and Shift+X clears those "
+        "marks. None of that is counted, and a marked edge still joins if it fits."
+      </p>
       <h3>"Keys"</h3>
       <p>
         "The number keys run along the edge that you heard last, a step to a key. After a miss, they "
