@@ -1,7 +1,7 @@
 import json
 import test_tabs { css, open_tab, wait }
 import ./helpers {
-  QuietSpeaker, heard, last_score, open_small_puzzle, press_keys, said, saved_game,
+  QuietSpeaker, heard, last_score, open_small_puzzle, press_keys, said, saved_game, start_puzzle,
 }
 import ./rules/game { Game }
 import ./rules/maker { linked_puzzle }
@@ -188,6 +188,19 @@ test "every screen fits a phone" {
   expect not tab.overflows_horizontally(css("html"))
   tab.click("Start listening")
   expect not tab.overflows_horizontally(css("html"))
+  press_keys(tab, "s x left t escape k")
+  expect tab.is_visible("In your hand · tried · ruled out")
+  expect not tab.overflows_horizontally(css("html"))
   tab.click("Help")
   expect not tab.overflows_horizontally(css("dialog"))
+}
+
+test "the bench and its longest messages fit in 1280 by 800" {
+  tab = start_puzzle("sixteen-virtuoso-1")
+  tab.resize(1280, 800)
+  for keys in ["", "s x left t escape l", "k right ".repeat(15) + "h w"] {
+    press_keys(tab, keys)
+    message = tab.bounding_box(css(".message"))
+    expect tab.bounding_box(css("#bench")).y >= 0.0 and message.y + message.height <= 800.0
+  }
 }

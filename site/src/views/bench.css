@@ -46,6 +46,7 @@
 @media (max-width: 36rem) {
   .upper .slab, .lower .slab, .search { padding-inline: 0.75rem; }
   .buttons { flex: 1 1 100%; }
-  .buttons :global(button), .search :global(button), .actions :global(button) { flex: 1 1 auto; }
+  .search .buttons { display: contents; }
+  .buttons :global(button), .actions :global(button) { flex: 1 1 auto; padding-inline: 0.5rem; }
   .actions :global(.primary) { order: -1; min-width: 100%; min-height: 2.75rem; }
 }

@@ -63,7 +63,7 @@ view OpenEdge(game: Game, pair: Pair) {
         <Icon name={icons.ear}/>"Listen"
       </KeyButton>
       <KeyButton order={:move(:hear_wanted)} aria-label="Listen to the wanted edge">
-        <Icon name={icons.ear}/>"Wanted"
+        "Wanted"
       </KeyButton>
       <KeyButton order={:move(:next_open_edge(:forward))} aria-label="Next edge">
         "Next edge"
@@ -106,10 +106,12 @@ view Hand(game: Game, piece: Loose) {
 view Search(game: Game) {
   <div class="search">
     <p class="count">{words.candidates(game)}</p>
-    <KeyButton order={:move(:next_candidate(:forward))} aria-label="Next candidate">
-      "Next candidate"
-    </KeyButton>
-    <KeyButton order={:move(:rule_out)} aria-label="Rule out">"Rule out"</KeyButton>
-    <KeyButton order={:move(:clear_marks)} aria-label="Clear marks">"Clear marks"</KeyButton>
+    <div class="buttons">
+      <KeyButton order={:move(:next_candidate(:forward))} aria-label="Next candidate">
+        "Next candidate"
+      </KeyButton>
+      <KeyButton order={:move(:rule_out)} aria-label="Rule out">"Rule out"</KeyButton>
+      <KeyButton order={:move(:clear_marks)} aria-label="Clear marks">"Clear marks"</KeyButton>
+    </div>
   </div>
 }
