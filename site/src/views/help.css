@@ -5,5 +5,5 @@ h2 { margin: 0; font: 600 1.6rem var(--font-heading); outline: none; }
 h3, p { margin: 0; }
 p { color: var(--soft-ink); }
 
-.help :global(dl.shortcuts) { display: block; columns: 17rem; column-gap: 2.5rem; }
+.help :global(dl.shortcuts) { display: block; columns: 17rem; column-gap: 2.5rem; margin-bottom: 1.25rem; }
 .help :global(dl.shortcuts > div) { break-inside: avoid; }

@@ -1,4 +1,4 @@
-import test_tabs { css, open_tab, role }
+import test_tabs { css, open_tab, role, wait }
 import ../helpers { QuietSpeaker, heard, last_score, open_small_puzzle, said }
 import ../sound/speaker { Speaker }
 
@@ -36,4 +36,13 @@ test "the help says how other keyboards work" {
       + "what it types, and one that types any other character does what the key in its place does "
       + "on a US keyboard."
   )
+}
+
+test "the help's examples stand clear of its list of keys" {
+  tab = open_small_puzzle()
+  tab.resize(each(1280, 340), 800)
+  tab.press("?")
+  wait(1s)
+  keys = tab.bounding_box(css("dl.shortcuts"))
+  expect tab.bounding_box(css(".lesson")).y - (keys.y + keys.height) >= 24.0
 }
