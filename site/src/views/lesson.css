@@ -9,4 +9,9 @@ li > svg { display: block; width: 100%; border-radius: 0.5rem; background: var(-
 
 /* Where the two pieces overlap, their colors add up to a glare. */
 .held { fill: #2f8f8a; mix-blend-mode: plus-lighter; }
+
+.mirror { stroke: var(--line); stroke-dasharray: 5 6; }
+.melody { fill: none; stroke-width: 3; }
+.call { stroke: var(--open); }
+.answer { stroke: var(--held); }
 circle { fill: var(--ink); stroke: var(--night); stroke-width: 2; }

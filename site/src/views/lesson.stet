@@ -1,6 +1,6 @@
 // Four examples that teach the ear what to listen for.
 import icons { Icon }
-import ../rules/edge { Edge }
+import ../rules/edge { Edge, Height }
 import ../sound/player
 import ../sound/preferences
 import ../sound/score { Pace, Score, press, rest, trace }
@@ -26,7 +26,7 @@ fn score_of(example: Example, pace: Pace) -> Score {
   match example {
     :edge => trace(held, :held, pace)
     :answer =>
-      trace(held, :held, pace) + [rest(pace.step_ms)] + trace(open_edge.reversed(), :open, pace)
+      trace(open_edge.reversed(), :open, pace) + [rest(pace.step_ms)] + trace(held, :held, pace)
     :misfit | :fit => press(held, open_edge, pace)
   }
 }
@@ -56,28 +56,41 @@ pub view Lesson() {
 }
 
 const width = 260.0
-const rise = 5.0
+const middle = 45.0
 
 view Diagram(example: Example, is_playing: Bool) {
   held = held_edge(example)
-  (open_level, held_level) = if example == :answer { (33.0, 57.0) } else { (45.0, 45.0) }
+  (open_level, held_level, rise) = if example == :answer {
+    (24.0, 66.0, 3.5)
+  } else {
+    (middle, middle, 5.0)
+  }
 
   <svg viewBox="0 0 {width} 90" aria-hidden="true">
-    if example != :edge {
-      line =
-        profile(open_edge, Point { x: width, y: open_level }, Point { x: 0.0, y: open_level }, rise)
-      <path class="open" d="M {width} {open_level} {line} V 0 H {width} Z"/>
+    // Edges that fit have the same outline, so this example draws their melodies instead.
+    if example == :answer {
+      <path class="mirror" d="M 0 {middle} H {width}"/>
+      <path class="melody call" d={line_of(open_edge.reversed(), open_level, rise)}/>
+      <path class="melody answer" d={line_of(held, held_level, rise)}/>
+    } else {
+      if example != :edge {
+        line = profile(open_edge, Point { x: width, y: middle }, Point { x: 0.0, y: middle }, rise)
+        <path class="open" d="M {width} {middle} {line} V 0 H {width} Z"/>
+      }
+      <path class="held" d="{line_of(held, middle, rise)} V 90 H 0 Z"/>
     }
-    held_line =
-      profile(held, Point { x: 0.0, y: held_level }, Point { x: width, y: held_level }, rise)
-    <path class="held" d="M 0 {held_level} {held_line} V 90 H 0 Z"/>
     if is_playing and player.sounding is some(:step(lane, step)) and step < held.size {
-      level = if lane == :open { open_level } else { held_level }
-      <circle
-        cx={step_position(step, held.size) * width}
-        cy={level - F64(held[step]) * rise}
-        r="6"
-      />
+      (level, height) = if lane == :open {
+        (open_level, open_edge.reversed()[step])
+      } else {
+        (held_level, held[step])
+      }
+      <circle cx={step_position(step, held.size) * width} cy={level - F64(height) * rise} r="6"/>
     }
   </svg>
+}
+
+// A path from left to right, which rises as the melody does.
+fn line_of(heights: [Height], level: F64, rise: F64) -> Text {
+  "M 0 {level} {profile(heights, Point { x: 0.0, y: level }, Point { x: width, y: level }, rise)}"
 }
