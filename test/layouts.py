@@ -164,6 +164,21 @@ def check_russian(tab):
     assert tab.press("у", "KeyE").message == "Right of Thrush, row 1, column 3."
 
 
+def check_the_search_in_russian(tab):
+    fresh = tab.start()
+    wanted = tab.press("a", "KeyA")
+    assert wanted.pitches and (wanted.message, wanted.game) == (fresh.message, fresh.game)
+    assert tab.press("ф", "KeyA") == wanted
+    keys = [("ы", "KeyS"), ("ч", "KeyX"), ("Ы", "KeyS", "shift"), ("Ч", "KeyX", "shift")]
+    said = [tab.press(*key).message for key in keys]
+    assert said == [
+        "1 of 3. Cardinal, edge 4.",
+        "Ruled out. 1 of 2. Magpie, edge 4.",
+        "2 of 2. Oriole, edge 2.",
+        "Marks cleared. 3 candidates.",
+    ], said
+
+
 def check_a_whole_puzzle_in_russian(tab):
     tab.start()
     for _ in range(12):
@@ -238,6 +253,7 @@ if found:
         check_any_layout_plays_as_the_us_one_does(opened)
         check_dvorak_and_us(opened)
         check_russian(opened)
+        check_the_search_in_russian(opened)
         check_a_whole_puzzle_in_russian(opened)
         check_french(opened)
 else:

@@ -1,8 +1,10 @@
+import random
+import ../rules/edge { is_straight }
 import ../rules/game { join_one }
 import ../rules/grid { Side }
 import ../rules/maker
-import ../rules/puzzle { small_puzzle }
-import ../rules/recipe { Recipe }
+import ../rules/puzzle { Piece, Puzzle, small_puzzle }
+import ../rules/recipe { Number, Recipe }
 
 fn answer(edit game: Game, move: Move) -> Reply {
   made = make_move(edit game, move)
@@ -114,5 +116,60 @@ test "A answers as J would with the right edge in hand, whatever is in hand" (re
     expect wanted.score.map(beat => (beat.notes, beat.wait_ms))
       == held.score.map(beat => (beat.notes, beat.wait_ms))
     game.try_together()
+  }
+}
+
+// Which of a piece's edges 1 to 4 are straight.
+fn straight_edges(piece: Piece) -> List<Bool> {
+  List.filled_by(4, turns => is_straight(piece.edges[(Int(piece.first_side) + turns) % 4]))
+}
+
+// A puzzle whose birds have the same straight edges, but other shapes, places and ways up.
+fn twin_of(puzzle: Puzzle, number: Number) -> Puzzle {
+  var rng = random.new(number)
+  var pieces = maker.make(Recipe { ..puzzle.recipe, number }).pieces
+  var free = List.filled_by(pieces.size - 1, index => index + 1)
+  pieces[0].bird = puzzle.pieces[0].bird
+  for original in puzzle.pieces[1..] {
+    ways = free.flat_map(cell => {
+      Side.all.map(first_side => (cell, Piece { ..pieces[cell], bird: original.bird, first_side }))
+    })
+
+    alike = ways.filter(way => straight_edges(way.1) == straight_edges(original))
+    (cell, piece) = alike[rng.below(alike.size)]
+    pieces[cell] = piece
+    free.retain(other => other != cell)
+  }
+
+  Puzzle.checked(puzzle.recipe, pieces) else panic("the twin isn't fair")
+}
+
+fn would_miss(game: Game) -> Bool { game.pair() is some(pair) and not game.pair_fits(pair) }
+
+type Step = make(Move) | search(Direction) | rule_out | miss
+
+test "the search says the same in two puzzles with the same straight edges and different answers" (
+  recipe: Recipe,
+  number: Number,
+  steps: List<Step>,
+) {
+  var game = Game(maker.make(recipe))
+  var twin = Game(twin_of(game.puzzle, number))
+  for step in steps {
+    move: Move = match step {
+      // A hint and the lamp are meant to tell, and a cell is another bird in the twin.
+      :make(:hint | :switch_lamp | :pick_up(_)) => continue
+      :make(made) => made
+      :search(direction) => :next_candidate(direction)
+      :rule_out => :rule_out
+      :miss => {
+        if not (would_miss(game) and would_miss(twin)) { continue }
+        game.try_together()
+        twin.try_together()
+        :ask_where
+      }
+    }
+
+    expect answer(edit game, move).words == answer(edit twin, move).words
   }
 }

@@ -62,6 +62,7 @@ test "until the lamp is lit, two puzzles that differ in their unjoined shapes lo
     ("left up b", false),
     ("right up k n e h j 2 . w d", false),
     ("left up t escape e down", true),
+    ("left up t escape s x shift+s x left w shift+x a", true),
   )
   var views = List<List<Text>>(), lit_outlines = List<Text?>()
   for index, puzzle in [small_puzzle(), recut_small_puzzle(keeps_first_seam: is_joined)] {
