@@ -10,16 +10,31 @@ with test_tabs, Speaker = QuietSpeaker {}
 
 test "each key is the one that README.md gives" {
   for (key, order) in [
-    ("f", Order.move(:hear_open)), ("j", :move(:hear_held)), ("b", :move(:hear_both)),
-    (",", :slide(:back)), (".", :slide(:forward)),
-    ("left", :move(:next_piece(:back))), ("right", :move(:next_piece(:forward))),
-    ("up", :move(:turn(:forward))), ("down", :move(:turn(:back))),
-    ("t", :try_together), ("k", :move(:keep_or_put_back)), ("n", :move(:next_nearby)),
-    ("e", :move(:next_open_edge(:forward))), ("h", :move(:hint)), ("l", :move(:switch_lamp)),
-    ("w", :move(:ask_where)), ("d", :move(:ask_board)), ("m", :move(:hear_tune)),
-    ("escape", :hush), ("?", :help),
-    ("s", :move(:next_candidate(:forward))), ("shift+s", :move(:next_candidate(:back))),
-    ("a", :move(:hear_wanted)), ("x", :move(:rule_out)), ("shift+x", :move(:clear_marks)),
+    ("f", Order.move(:hear_open)),
+    ("j", :move(:hear_held)),
+    ("b", :move(:hear_both)),
+    (",", :slide(:back)),
+    (".", :slide(:forward)),
+    ("left", :move(:next_piece(:back))),
+    ("right", :move(:next_piece(:forward))),
+    ("up", :move(:turn(:forward))),
+    ("down", :move(:turn(:back))),
+    ("t", :try_together),
+    ("k", :move(:keep_or_put_back)),
+    ("n", :move(:next_nearby)),
+    ("e", :move(:next_open_edge(:forward))),
+    ("h", :move(:hint)),
+    ("l", :move(:switch_lamp)),
+    ("w", :move(:ask_where)),
+    ("d", :move(:ask_board)),
+    ("m", :move(:hear_tune)),
+    ("escape", :hush),
+    ("?", :help),
+    ("s", :move(:next_candidate(:forward))),
+    ("shift+s", :move(:next_candidate(:back))),
+    ("a", :move(:hear_wanted)),
+    ("x", :move(:rule_out)),
+    ("shift+x", :move(:clear_marks)),
   ] {
     expect "{key_for(order)}" == key
   }
