@@ -84,6 +84,15 @@ pub fn make_move(edit game: Game, move: Move) -> Move {
   claim game.puzzle == old game.puzzle
   claim move == :hint or game.hinted == old game.hinted
   claim move == :switch_lamp or game.lamp == old game.lamp
+  claim move == :rule_out or every mark in game.marks { (old game.marks).has(mark) }
+  claim move is :rule_out | :clear_marks | :hint or game.marks == old game.marks
+  claim result
+    == if move == :rule_out and game.marks == old game.marks {
+      :next_candidate(:forward)
+    } else {
+      move
+    }
+
   claim if move == :hear_wanted { identical(game, old game) }
   claim if move is :pick_up(cell) and not game.is_placed(cell) { game.held()?.cell == cell }
   claim never panics
@@ -369,6 +378,14 @@ pub proof fn listening_tells_a_fit(game: Game, pace: Pace) {
     game.pair_fits(pair) == every at, beat in call {
       beat.notes[0].pitch - level_pitch == level_pitch - answer[at].notes[0].pitch
     }
+  }
+}
+
+// What A plays is what J plays just when the right edge is in hand.
+pub proof fn the_wanted_edge_is_the_right_one(game: Game, pace: Pace) {
+  claim if game.pair() is some(pair) {
+    (wanted, held) = (reply_to(:hear_wanted, game, pace), reply_to(:hear_held, game, pace))
+    game.pair_fits(pair) == every at, beat in wanted.score { beat.notes == held.score[at].notes }
   }
 }
 

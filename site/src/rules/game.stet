@@ -282,6 +282,9 @@ pub fn Game.pick_up(edit self, cell: Cell) {
 // Picks up a piece and turns it to that edge.
 pub fn Game.pick_up_edge(edit self, rank: Rank) {
   require rank < 4 * @loose.size
+  claim @held_rank() == rank
+  claim identical(self, Game { ..old self, hand: @hand, loose: @loose })
+  claim @loose == (old @loose).with_item_at(@hand, Loose { ..(old @loose)[@hand], turns: rank % 4 })
 
   @hand = rank / 4
   @loose[@hand].turns = rank % 4
