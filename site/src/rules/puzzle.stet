@@ -67,8 +67,4 @@ pub proof fn only_the_partner_fits(puzzle: Puzzle, id: EdgeId, other: EdgeId) {
 pub proof fn only_the_rim_is_straight(puzzle: Puzzle, id: EdgeId) {
   require id.cell < puzzle.pieces.size
   claim is_straight(puzzle.edge(id)) == (puzzle.recipe.grid.partner(id) is none)
-
-  spec rim = EdgeId { cell: 0, side: :top }
-  prove is_straight(puzzle.edge(rim))
-  if puzzle.recipe.grid.partner(id) is not none { only_the_partner_fits(puzzle, id, rim) }
 }

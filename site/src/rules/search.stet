@@ -89,7 +89,6 @@ pub fn pick_up_candidate(edit game: Game, direction: Direction) {
   rank = next else return
   spec before = game
   game.pick_up_edge(rank)
-  prove every other in 0..edges { game.pair_with(other) == before.pair_with(other) }
   prove every other in 0..edges { meets_the_rule(game, other) == meets_the_rule(before, other) }
   proof same_members_sorted(candidates(game), all, (a, b) => a < b)
 }
@@ -117,6 +116,9 @@ pub proof fn the_fit_is_a_candidate(game: Game, rank: Rank) {
   spec pair = game.pair_with(rank)
   spec cell = pair.held.cell
   only_the_partner_fits(game.puzzle, pair.open, pair.held)
+
+  // The piece is in its own place, the right way up, and a try at any side of that would have
+  // joined.
   prove lying(game, rank) == Placement { place: cell, piece: cell, top: :top }
   prove not has_missed(game, rank)
   prove every side: Side {
