@@ -1,3 +1,4 @@
+import json
 import ./birds { Bird }
 import ./game { join_one }
 import ./grid { EdgeId }
@@ -114,4 +115,19 @@ test "whatever is played, the candidates and their order are those of a plain mo
     expect candidates(game).map(rank => edges[rank])
       == edges.filter(((other, edge)) => model.allows(game, other, edge))
   }
+}
+
+test "with every candidate ruled out at every place, a puzzle is still finished without a miss" {
+  var game = Game(make(Recipe { grid: :sixteen, difficulty: :virtuoso, number: 1 }))
+  while not game.is_complete() {
+    for open in game.open_edges().reversed() {
+      game.choose_open_edge(open)
+      while not candidates(game).is_empty() { _ = rule_out(edit game) }
+    }
+
+    join_one(edit game)
+  }
+
+  expect game.tries() == 15 and game.hinted.is_empty() and game.marks.size > 100
+  expect json.try_decode<Game>(json.encode(game)) == game
 }
