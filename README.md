@@ -85,12 +85,27 @@ Proved, of the pieces and the game:
   hint is a piece that began loose. Only a try adds a miss, and only a hint adds a hint. No move takes
   either back, or undoes a join, or forgets that the lamp was lit.
 
+Proved, of the search:
+
+- The candidates are just the edges that the rule above gives, in order. The edge that fits is one of
+  them, unless the player has ruled out that way of lying in that place.
+- S goes to the nearest candidate after the edge in hand, and Shift+S to the nearest before it. They
+  turn no other piece, and leave the candidates as they were, so S reaches every one.
+- Two games at the same open edge have the same candidates in the same order if the same edges are
+  straight, and the same ones have missed or been marked, whatever their shapes and answers are. That
+  the words give no more away is only tested.
+- Only X adds a mark, and just for a candidate in hand. Only Shift+X and a hint take marks away, and
+  just those that the rules above give. A, S, X and Shift+X leave the score alone, and what's proved
+  of a try and of dead ends holds whatever is marked.
+
 Proved, of the scores and words that answer a move:
 
 - Every move has an answer, in words or in sound. Neither making it nor working that out panics.
 - Hearing, turning, picking up, a hint and going to an open edge each play the edge that they're
   about, in full. A finger plays the step that it's on, and can't slide off the edge. A higher step
   has a higher pitch, and the two edges' melodies mirror each other just when they fit.
+- A plays the edge that would fit, and its notes are J's just when that edge is in hand. S and X play
+  the candidate that they leave in hand, and nothing if there's none.
 - A try flutters at just the steps that gap, and buzzes at just those that collide, so only a fit is
   smooth. The words of a miss name just those steps, each under the right heading.
 - A phrase's melody is the joined edge's heights in order, and then a note to land on. A join plays its
@@ -121,6 +136,9 @@ Only tested:
 - The keys and buttons reach those rules, the edges that sound are those on the bench, and the score
   that's shown counts each try once. Those are tested on generated keys and pauses too, as are the
   wait for a message and that no move leaves the page with nothing in focus.
+- The search's words, and that X goes on as S does. Generated games are compared with a plain model
+  of the search, and played beside a twin that has the same straight edges and other answers.
+- The bench and its message fit in 1280 by 800, and no screen overflows a phone.
 - Other keyboards play as a US one does. test/layouts.py presses Russian, French and Dvorak keys in
   Chromium, and every key of layouts that are drawn at random.
 - Escape or another move drops music that's waiting. No key, and no button at the top of the page,
@@ -151,9 +169,11 @@ layout, or any browser but Chromium. So the wait for a screen reader is only an 
   and lamp. A save that's edited by hand can lose a miss, or have other pieces than its link gives.
 - A try's verdict comes when its sound ends, or at once on the next key. If that try was a fit, the
   key does nothing else, since it was meant for a piece that's no longer in hand. If it missed and
-  the key has no words of its own, as F, J and B haven't, the verdict is the message that its melody
-  waits for. Otherwise it's shortened to "No fit." Help and the other buttons at the top always work,
-  and drop a join's music but not its words.
+  the key has no words of its own, as F, J, B and A haven't, the verdict is the message that its
+  melody waits for. Otherwise it's shortened to "No fit." Help and the other buttons at the top always
+  work, and drop a join's music but not its words.
+- The wanted edge has no strip on the bench, so it lights the open edge's steps as it plays.
+- With no candidates left, Shift+S and X say what S does. The search's buttons are never disabled.
 - A melody's wait counts only the message, and nothing else that a screen reader may be saying.
 - The last join leaves the focus on a button that's still there.
 - The closing screen has no bench, so a screen reader may keep M and Escape for itself. Both have
@@ -169,8 +189,8 @@ layout, or any browser but Chromium. So the wait for a screen reader is only an 
 
 ## The code
 
-In site/src, rules/ has the edges, the maker and the game, and sound/ has the scores and the
-synthesizer. play/ turns keys into moves and answers them, and views/ draws the page.
+In site/src, rules/ has the edges, the maker, the game and the search, and sound/ has the scores and
+the synthesizer. play/ turns keys into moves and answers them, and views/ draws the page.
 
 It uses Stet's look, icons, dialogs and shortcuts. It leaves out toasts, since every message goes to
 one line that stays put and is read out once, and widgets/list_keys, since the arrows change the
