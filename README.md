@@ -26,6 +26,7 @@ on the board. There are buttons for a mouse or a finger too, and either can be d
 | S, Shift+S | Go to the next candidate, or the previous one |
 | X, Shift+X | Rule out the edge in hand and go to the next candidate, or clear this place's marks |
 | T | Try the two edges together |
+| U | Take back your last move |
 | K, N | Keep a piece nearby, or pick up the next nearby one |
 | E | Go to another open edge |
 | H, L | Take a hint, or light the lamp, which shows the shapes and reads out their heights |
@@ -68,6 +69,25 @@ None of this adds to the score.
 Three things always hold. The edge that fits is a candidate unless you've ruled it out, and S reaches
 every candidate. The search depends on no unjoined shape beyond which edges are straight, unless the
 lamp is lit. And no mark can stop you from finishing, or change your score.
+
+### Taking back a slip
+
+U puts the bench back as it was just before your last move: the piece in hand, how each piece is
+turned, what's nearby, the open edge and the marks. Each further U goes back one more, as far as 50.
+
+- It says "Taken back.", and then answers as picking up the piece that's now in hand does. If it
+  changed the open edge, it answers as going to that edge does instead.
+- It passes over whatever changed nothing, such as listening. It isn't a move itself, and there's no
+  redo. What it leaves is saved, but the moves aren't, so a reload or a fresh start forgets them.
+- It never changes the score or the board. It passes over a miss and the lamp, which leave those five
+  things alone. It takes back what a hint did to the bench, but the hint still counts. A join is for
+  good, so U goes back no further than the last one.
+- It takes back only this tab's moves, and none from before another tab last changed the game.
+- When there's nothing that it can take back, it changes nothing, plays nothing, and says "Nothing to
+  take back." It says that on the closing screen too.
+
+Two things always hold. Once U has taken back a move, the bench is just as it was before that move.
+And U always says in words what it did.
 
 ## The rules that it keeps
 
