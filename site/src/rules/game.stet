@@ -395,6 +395,26 @@ pub fn Game.switch_lamp(edit self) {
   @lamp = if @lamp == :lit { :put_out } else { :lit }
 }
 
+pub fn Game.has_same_board(self, other: Game) -> Bool {
+  @puzzle == other.puzzle and @joins == other.joins
+}
+
+// The bench is the piece in hand, how each piece is turned, what's nearby, the open edge and the
+// marks. It leaves out all that the score counts.
+pub fn Game.has_same_bench(self, other: Game) -> Bool {
+  @hand == other.hand and @loose == other.loose and @open == other.open and @marks == other.marks
+}
+
+pub fn Game.put_bench_back(edit self, earlier: Game) {
+  require @has_same_board(earlier)
+  claim self == Game { ..earlier, misses: old @misses, hinted: old @hinted, lamp: old @lamp }
+
+  @hand = earlier.hand
+  @loose = earlier.loose
+  @open = earlier.open
+  @marks = earlier.marks
+}
+
 // No game is a dead end. A hint and at most three turns always lead to a join.
 pub fn can_always_go_on(edit game: Game) -> Bool {
   claim result
