@@ -202,7 +202,10 @@ def check_french(tab):
 
 def check_dvorak_and_us(tab):
     untouched = tab.start()
-    assert tab.press("u", "KeyF") == untouched and tab.press("!", "Digit1", "shift") == untouched
+    assert tab.press("y", "KeyT") == untouched and tab.press("!", "Digit1", "shift") == untouched
+    assert tab.press("g", "KeyU") == untouched
+    taken_back = tab.press("u", "KeyF")
+    assert (taken_back.message, taken_back.pitches, taken_back.game) == ("Nothing to take back.", [], untouched.game)
     assert tab.press("f", "KeyY").pitches[-10:] == flute(-4, 0, -1, 4, 1)
     assert tab.press(".", "KeyE").message == "Step 1."
 

@@ -48,6 +48,11 @@ pub fn press_keys(tab: BrowserTab, keys: Str) {
 
 pub fn said(tab: BrowserTab) -> Text { tab.texts(css(".message")).join(" ") }
 
+pub fn answer_to(tab: BrowserTab, keys: Str) -> Text {
+  press_keys(tab, keys)
+  said(tab)
+}
+
 pub fn last_score() -> Score {
   call = Speaker.play.calls.last() else panic("nothing was played")
   call.args.score

@@ -7,7 +7,14 @@ import ./reply { Move }
 import ./session
 import ./visit
 
-pub type Order = move(Move) | touch(step: Int) | slide(Direction) | try_together | hush | help
+pub type Order =
+  | move(Move)
+  | touch(step: Int)
+  | slide(Direction)
+  | try_together
+  | take_back
+  | hush
+  | help
 
 pub const commands: List<Command<Order>> = [
   Command { id: :move(:hear_open), label: "Hear the open edge", keys: "f" },
@@ -29,6 +36,7 @@ pub const commands: List<Command<Order>> = [
   },
   Command { id: :move(:rule_out), label: "Rule this edge out, and go on", keys: "x" },
   Command { id: :move(:clear_marks), label: "Clear this place's marks", keys: "shift+x" },
+  Command { id: :take_back, label: "Take back your last move", keys: "u" },
   Command { id: :move(:keep_or_put_back), label: "Keep it nearby, or put it back", keys: "k" },
   Command { id: :move(:next_nearby), label: "Pick up the next nearby piece", keys: "n" },
   Command { id: :move(:next_open_edge(:forward)), label: "Go to the next open edge", keys: "e" },
@@ -52,10 +60,11 @@ pub const commands: List<Command<Order>> = [
 
 live is_at_bench = visit.screen == :workshop and not session.game.is_complete()
 
-// A key that has nothing to do is left to the browser, and doesn't cut off the finished tune.
+// A key that has nothing to do is left to the browser, and doesn't cut off the finished tune. U
+// always has something to say.
 live available = commands.filter(command => match command.id {
   :hush | :help => true
-  :move(:hear_tune | :ask_where | :ask_board) => visit.screen == :workshop
+  :move(:hear_tune | :ask_where | :ask_board) | :take_back => visit.screen == :workshop
   else => @is_at_bench
 })
 
@@ -92,6 +101,7 @@ pub fn obey(order: Order) {
     :touch(step) => session.touch_step(step)
     :slide(direction) => session.slide_finger(direction)
     :try_together => session.try_together()
+    :take_back => session.take_back()
     :hush => session.hush()
     :help => visit.open(:help)
   }

@@ -35,6 +35,7 @@ test "each key is the one that README.md gives" {
     ("a", :move(:hear_wanted)),
     ("x", :move(:rule_out)),
     ("shift+x", :move(:clear_marks)),
+    ("u", :take_back),
   ] {
     expect "{key_for(order)}" == key
   }

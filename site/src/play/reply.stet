@@ -2,6 +2,7 @@
 import ../rules/edge { Edge, Height, answer_to }
 import ../rules/game { Direction, Game, Pair }
 import ../rules/grid { Cell, EdgeId }
+import ../rules/history { History }
 import ../rules/search
 import ../sound/preferences { Narration }
 import ../sound/score {
@@ -209,6 +210,21 @@ pub fn reply_to(move: Move, game: Game, pace: Pace) -> Reply {
       hearing(game, pair, :open, pace, name)
     }
   }
+}
+
+// Takes back the last move, and answers as going to where that leaves the player would.
+pub fn go_back(edit game: Game, edit history: History, pace: Pace) -> Reply {
+  open = game.pair()?.open
+  if not history.take_back(edit game) { return Reply { words: "Nothing to take back." } }
+  pair = game.pair() else panic("a move was taken back after the last join")
+  move: Move = if pair.open == open {
+    :pick_up(pair.held.cell)
+  } else {
+    :choose_open_edge(pair.open)
+  }
+
+  arrival = reply_to(move, game, pace)
+  Reply { ..arrival, words: "Taken back. {arrival.words}" }
 }
 
 // The steps of both edges are counted from the same end of the seam, so the open edge is reversed.

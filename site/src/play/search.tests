@@ -2,17 +2,12 @@
 import json
 import test_tabs { BrowserTab, css, open_blank_tab, open_tab, wait }
 import ../helpers {
-  QuietSpeaker, choose_setting, heard, last_score, press_keys, said, saved_game, start_first_puzzle,
-  start_puzzle,
+  QuietSpeaker, answer_to, choose_setting, heard, last_score, press_keys, said, saved_game,
+  start_first_puzzle, start_puzzle,
 }
 import ../sound/speaker { Speaker }
 
 with test_tabs, Speaker = QuietSpeaker {}
-
-fn answer_to(tab: BrowserTab, keys: Str) -> Text {
-  press_keys(tab, keys)
-  said(tab)
-}
 
 fn count_shown(tab: BrowserTab) -> Text { tab.texts(css(".count")).join(" ") }
 

@@ -1,6 +1,7 @@
 // The game that's being played. It's saved after every move, and is the same in every tab.
 import storage
 import ../rules/game { Direction, Game, Pair }
+import ../rules/history { History }
 import ../rules/maker
 import ../rules/recipe { Recipe, first_recipe }
 import ../sound/player
@@ -8,7 +9,7 @@ import ../sound/preferences
 import ../sound/score { Lane, length_of }
 import ./focus
 import ./reply {
-  Move, Reply, make_move, reply_to, slide, steps_of, touch, verdict, waits_for_its_words,
+  Move, Reply, go_back, make_move, reply_to, slide, steps_of, touch, verdict, waits_for_its_words,
 }
 import ./words
 
@@ -31,23 +32,30 @@ pub var pressed: Pair? = none
 var lane = Lane.open
 var finger: Size? = none
 
+// This isn't saved, so each tab can take back only its own moves.
+var history = History(@game)
+
 // Returns false, and starts nothing, if that would lose a game other than the one that the player
 // has given up. This goes by the newest save, since another tab may have played in the meantime.
 pub fn start(recipe: Recipe, given_up: Game?) -> Bool {
   fresh = Game(maker.make(recipe))
-  @saved.change(it => {
+  has_started = @saved.change(it => {
     if it.is_under_way() and it != given_up { return false }
     it = fresh
     true
   })
+
+  if has_started { @history = History(fresh) }
+  has_started
 }
 
 pub fn greet() { present(Reply { words: words.greeting(@game), lane: :open }) }
 
-// Another tab has moved the pieces, so the last message, its melody and any try are out of date.
-// The voice is left alone, since a browser may share it with that tab.
+// Another tab has moved the pieces, so the last message, its melody, any try and the history are
+// out of date. The voice is left alone, since a browser may share it with that tab.
 fn catch_up() {
   @pressed = none
+  @history = History(@game)
   player.drop_music()
   show(words.greeting(@game))
   focus.keep()
@@ -55,8 +63,27 @@ fn catch_up() {
 
 pub fn make(move: Move) {
   miss = cut_try_short() else return
-  made = @saved.change(it => make_move(edit it, move))
+  made = change_game(it => make_move(edit it, move))
   present(reply_to(made, @game, @pace).after(miss))
+}
+
+pub fn take_back() {
+  miss = cut_try_short() else return
+  (known, chosen_pace) = (@history, @pace)
+  (reply, left) = @saved.change(it => {
+    var moves = known
+    (go_back(edit it, edit moves, chosen_pace), moves)
+  })
+
+  @history = left
+  present(reply.after(miss))
+}
+
+// Changes the newest save, and records that in the history.
+fn change_game<R: Owned>(make_change: pure fn(edit Game) -> R) -> R {
+  (before, outcome) = @saved.change(it => (copy it, make_change(edit it)))
+  @history.record(before, @game)
+  outcome
 }
 
 // Sounds one step. Without `on_lane`, that's a step of the edge that was heard last.
@@ -122,7 +149,7 @@ fn finish_try() -> ignorable Bool {
 
   // Another tab may have moved the pieces, or started others, without this one having heard yet.
   puzzle = @game.puzzle
-  was_tried = @saved.change(it => {
+  was_tried = change_game(it => {
     if it.puzzle != puzzle or it.pair() != pair { return false }
     it.try_together()
     true
