@@ -1,5 +1,6 @@
 // Taking back a slip, as a player meets it at the bench.
-import test_tabs { BrowserTab, css }
+import json
+import test_tabs { BrowserTab, css, open_tab, wait }
 import ../helpers {
   QuietSpeaker, answer_to, heard, press_keys, saved_game, start_first_puzzle, start_puzzle,
 }
@@ -89,4 +90,104 @@ test "a move after U is taken back too, and what was taken back doesn't return" 
   expect answer_to(tab, "s s u k u") == "Taken back. Cardinal, edge 4."
   expect answer_to(tab, "u") == "Taken back. Cardinal, edge 1." and saved_game(tab) == fresh
   expect_nothing_to_take_back(tab)
+}
+
+test "U passes over a miss, which still counts" {
+  tab = start_first_puzzle()
+  press_keys(tab, "t escape")
+  expect_nothing_to_take_back(tab)
+  expect answer_to(tab, "s t escape u") == "Taken back. Cardinal, edge 1, tried."
+  expect answer_to(tab, "w").ends_with("after 2 tries. 2 candidates.")
+}
+
+test "U takes back what a hint did to the bench, but the hint still counts" {
+  tab = start_first_puzzle()
+  expect answer_to(tab, "s x x h u") == "Taken back. Oriole, edge 2."
+  expect answer_to(tab, "w").ends_with("after 0 tries and 1 hint. 1 candidate.")
+}
+
+test "U passes over the lamp, and reads out the heights while that's lit" {
+  tab = start_first_puzzle()
+  expect answer_to(tab, "s s l u") == "Taken back. Cardinal, edge 4. Heights 1, −1, 3, 2, −1."
+  expect answer_to(tab, "l u") == "Taken back. Cardinal, edge 1."
+  expect tab.texts(css(".progress")) == ["1 of 4 pieces · 0 tries, with the lamp"]
+}
+
+test "U goes back no further than the last join, and says so on the closing screen too" {
+  tab = start_first_puzzle()
+  press_keys(tab, "s s t escape")
+  expect_nothing_to_take_back(tab)
+  expect answer_to(tab, "up u") == "Taken back. Oriole, edge 1."
+  expect_nothing_to_take_back(tab)
+  press_keys(tab, "t escape down t escape")
+  expect_nothing_to_take_back(tab)
+  expect tab.is_visible("The dawn chorus is complete")
+}
+
+test "U during a try gets the verdict, and does nothing else if that was a fit" {
+  tab = start_first_puzzle()
+  expect answer_to(tab, "t u") == "No fit. Nothing to take back."
+  expect answer_to(tab, "s t u") == "No fit. Taken back. Cardinal, edge 1, tried."
+  expect answer_to(tab, "s t u").starts_with("Joined! Magpie")
+  wait(5s)
+  expect tab.texts(css(".progress")) == ["2 of 4 pieces · 3 tries"]
+}
+
+test "a tab can't take back another's move, or its own from before that" {
+  tab = start_first_puzzle()
+  other = open_tab("/")
+  tab.press("s")
+  press_keys(other, each("k", "l", "t escape", "up u"))
+  wait(each(0s, 1s))
+  expect_nothing_to_take_back(tab)
+}
+
+test "another tab's listening, or its U with nothing to take back, leaves this tab's moves" {
+  tab = start_first_puzzle()
+  other = open_tab("/")
+  tab.press("s")
+  press_keys(other, "f w")
+  expect_nothing_to_take_back(other)
+  expect answer_to(tab, "u") == "Taken back. Cardinal, edge 1."
+  wait(1s)
+  expect other.texts(css(".name strong")) == ["Right of Puffin", "Cardinal, edge 1"]
+}
+
+test "U leaves another tab's move alone, even if this tab hasn't heard of it" {
+  tab = start_first_puzzle()
+  tab.press("s")
+  var marked = saved_game(tab)
+  marked.mark()
+  tab.store(:local, "game", json.encode(marked), is_heard: false)
+  if each(true, false) {
+    expect answer_to(tab, "up u") == "Taken back. Cardinal, edge 4, ruled out."
+  }
+
+  expect_nothing_to_take_back(tab)
+  expect saved_game(tab) == marked
+}
+
+test "the moves are still there after the help, or after keeping the puzzle" {
+  tab = start_first_puzzle()
+  press_keys(tab, "s s ? u escape")
+  tab.click("New puzzle")
+  tab.press("u")
+  tab.click("Start listening")
+  tab.click("Keep it")
+  tab.click("Back to my puzzle")
+  expect answer_to(tab, "u") == "Taken back. Cardinal, edge 4."
+}
+
+test "U works while the browser has no room to save" {
+  tab = start_first_puzzle()
+  tab.set_storage_full(true)
+  expect answer_to(tab, "s x x u") == "Taken back. Magpie, edge 4."
+  expect answer_to(tab, "u") == "Taken back. Cardinal, edge 4."
+}
+
+test "the focus follows a piece that U moves" {
+  tab = start_first_puzzle()
+  tab.focus("Magpie, edge 1")
+  press_keys(tab, "enter k u")
+  expect tab.is_focused(css(".panel:not(.nearby) .tile", text: "Magpie"))
 }
