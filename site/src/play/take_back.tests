@@ -2,7 +2,8 @@
 import json
 import test_tabs { BrowserTab, css, open_tab, wait }
 import ../helpers {
-  QuietSpeaker, answer_to, heard, press_keys, saved_game, start_first_puzzle, start_puzzle,
+  QuietSpeaker, answer_to, choose_setting, heard, last_score, said, press_keys, saved_game,
+  start_first_puzzle, start_puzzle,
 }
 import ../sound/speaker { Speaker }
 
@@ -190,4 +191,22 @@ test "the focus follows a piece that U moves" {
   tab.focus("Magpie, edge 1")
   press_keys(tab, "enter k u")
   expect tab.is_focused(css(".panel:not(.nearby) .tile", text: "Magpie"))
+}
+
+test "U's melody waits for all of its message, and the button does what U does" {
+  tab = start_first_puzzle()
+  choose_setting(tab, "Wait for my screen reader before a melody")
+  expect answer_to(tab, "s s u") == "Taken back. Cardinal, edge 4."
+  expect last_score()[0].notes.is_empty() and last_score()[0].wait_ms == 29 * 40
+  for words in ["Taken back. Cardinal, edge 1.", "Nothing to take back."] {
+    tab.click("Take back")
+    expect said(tab) == words and tab.is_focused("Take back")
+  }
+}
+
+test "the help teaches U" {
+  tab = start_first_puzzle()
+  tab.press("?")
+  expect tab.has_text(css("dialog"), "If you slip, U takes back your last move")
+  expect tab.is_visible("Take back your last move")
 }

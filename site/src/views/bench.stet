@@ -36,6 +36,7 @@ pub view Bench(game: Game, pair: Pair, piece: Loose) {
   </div>
   <Search game={game}/>
   <div class="actions">
+    <KeyButton order={:take_back} aria-label="Take back">"Take back"</KeyButton>
     <KeyButton order={:move(:hear_both)} aria-label="Hear both">"Hear both"</KeyButton>
     <KeyButton order={:try_together} class="primary" aria-label="Try together">
       "Try together"

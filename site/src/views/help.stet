@@ -21,6 +21,11 @@ pub view Help(on.close) {
         "rim, and haven't missed at this place. X marks one as ruled out here, and Shift+X clears those "
         "marks. None of that is counted, and a marked edge still joins if it fits."
       </p>
+      <p>
+        "If you slip, U takes back your last move, and each further U one more, as far as 50. It puts "
+        "back the piece in hand, how the pieces are turned, what's nearby, the open edge and your marks. "
+        "It passes over a miss or the lamp, leaves the score alone, and stops at your last join."
+      </p>
       <h3>"Keys"</h3>
       <p>
         "The number keys run along the edge that you heard last, a step to a key. After a miss, they "
