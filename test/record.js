@@ -28,8 +28,8 @@ async function find(selector) {
   return document.querySelector(selector);
 }
 
-async function press(key) {
-  document.querySelector(".page").dispatchEvent(new KeyboardEvent("keydown", { key, bubbles: true }));
+async function press(key, code) {
+  document.querySelector(".page").dispatchEvent(new KeyboardEvent("keydown", { key, code, bubbles: true }));
   await pause(20);
 }
 
@@ -104,8 +104,19 @@ async function waits() {
   await cue("tune", 12);
 }
 
+async function slip() {
+  await start();
+  for (const key of ["s", "s", "Escape"]) await press(key);
+  now += 1;
+  await press("г", "KeyU");
+  await cue("key", 4);
+  (await find('[aria-label="Take back"]')).click();
+  await pause(20);
+  await cue("button", 4);
+}
+
 addEventListener("load", async () => {
-  await { voices, waits }[query.get("scene")]();
+  await { voices, waits, slip }[query.get("scene")]();
   const samples = (await recorder.startRendering()).getChannelData(0);
   await fetch(`/${encodeURIComponent(JSON.stringify(cues))}`, { method: "POST", body: samples });
 });

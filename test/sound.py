@@ -158,11 +158,21 @@ def check_waits(chromium, narration, seconds_per_letter):
     assert not cues["phrase after Escape"]["utterances"], "Escape left the voice speaking"
 
 
+def check_taking_back_in_russian(chromium):
+    samples, cues = record(chromium, scene="slip", puzzle="four-gentle-1", narration="screen_reader", seconds=10)
+    for name, message in [("key", "Taken back. Cardinal, edge 4."), ("button", "Taken back. Cardinal, edge 1.")]:
+        assert cues[name]["message"] == message, f"the {name} said {cues[name]['message']!r}"
+        part = between(samples, cues[name]["start"], cues[name]["end"])
+        heard = next(n / RATE for n, sample in enumerate(part) if abs(sample) > SILENCE)
+        assert 0.03 <= round(heard - 29 * 0.040, 3) < 0.04, f"the {name}'s melody began at {heard}"
+
+
 names = [os.environ.get("CHROME_PATH", ""), "chromium", "chromium-browser", "google-chrome"]
 found = next(filter(None, map(shutil.which, names)), None)
 if found:
     check_voices(found)
     check_waits(found, "screen_reader", 0.040)
     check_waits(found, "aloud", 0.075)
+    check_taking_back_in_russian(found)
 else:
     pathlib.Path(os.environ["SKIP_FILE"]).write_text("Chromium isn't installed.")
