@@ -2,9 +2,10 @@
 import json
 import test_tabs { BrowserTab, css, open_tab, wait }
 import ../helpers {
-  QuietSpeaker, answer_to, choose_setting, heard, last_score, said, press_keys, saved_game,
-  start_first_puzzle, start_puzzle,
+  QuietSpeaker, answer_to, any_key, choose_setting, heard, last_score, line_up_a_fit, said,
+  press_keys, saved_game, start_first_puzzle, start_puzzle,
 }
+import ../rules/game { Game }
 import ../sound/speaker { Speaker }
 
 with test_tabs, Speaker = QuietSpeaker {}
@@ -209,4 +210,46 @@ test "the help teaches U" {
   tab.press("?")
   expect tab.has_text(css("dialog"), "If you slip, U takes back your last move")
   expect tab.is_visible("Take back your last move")
+}
+
+fn has_moved(before: Game, after: Game) -> Bool {
+  before.pair() != after.pair() or before.loose != after.loose or before.marks != after.marks
+}
+
+type Step = press(u8) | take_back | join | turn_in_other_tab
+type Steps = List<Step> where it.size <= 10
+
+test "whatever is pressed, U goes back through the saves that the bench's changes left" (
+  steps: Steps,
+) {
+  set_time_limit(120s)
+  tab = start_first_puzzle()
+  other = open_tab("/")
+  var saves = List<Game>()
+  for step in steps + [:take_back, :take_back] {
+    before = saved_game(tab)
+    if step == :join { line_up_a_fit(tab) }
+    key = match step {
+      :press(number) => any_key(number)
+      :take_back => "u"
+      :join => "t"
+      :turn_in_other_tab => "up"
+    }
+
+    // Escape gets a try's verdict, or closes the help.
+    press_keys(if step == :turn_in_other_tab { other } else { tab }, "{key} escape")
+    after = saved_game(tab)
+    if key == "u" {
+      expect said(tab)
+        .starts_with(if saves.is_empty() { "Nothing to take back." } else { "Taken back." })
+      expect not has_moved(saves.pop() else before, after)
+      expect after.tries() == before.tries()
+        and after.hinted == before.hinted
+        and after.lamp == before.lamp
+    } else if step == :turn_in_other_tab or after.joins != before.joins {
+      saves.clear()
+    } else if has_moved(before, after) {
+      saves.push(before)
+    }
+  }
 }
