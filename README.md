@@ -114,9 +114,20 @@ Proved, of the search:
 - Two games at the same open edge have the same candidates in the same order if the same edges are
   straight, and the same ones have missed or been marked, whatever their shapes and answers are. That
   the words give no more away is only tested.
-- Only X adds a mark, and just for a candidate in hand. Only Shift+X and a hint take marks away, and
-  just those that the rules above give. A, S, X and Shift+X leave the score alone, and what's proved
-  of a try and of dead ends holds whatever is marked.
+- Apart from what U puts back, only X adds a mark, and just for a candidate in hand. Only Shift+X and
+  a hint take marks away, and just those that the rules above give. A, S, X and Shift+X leave the score
+  alone, and what's proved of a try and of dead ends holds whatever is marked.
+
+Proved, of taking back:
+
+- U after any move that changed the bench puts the bench back as it was. The history keeps just the
+  last 50 changes to the bench since the last join, and each U goes back through one of them. That
+  every move reaches the history, and that a reload or a fresh start empties it, is only tested.
+- U leaves the joins, the misses, the hints and the lamp as they are. It changes nothing if the game
+  isn't the one that this tab's moves led to.
+- If U takes back a move, its words begin "Taken back.", and it plays the open edge if that changed,
+  and otherwise the edge in hand. If not, it says "Nothing to take back.", and changes and plays
+  nothing. The words after "Taken back." are only tested.
 
 Proved, of the scores and words that answer a move:
 
@@ -158,6 +169,8 @@ Only tested:
   wait for a message and that no move leaves the page with nothing in focus.
 - The search's words, and that X goes on as S does. Generated games are compared with a plain model
   of the search, and played beside a twin that has the same straight edges and other answers.
+- U goes back through the benches that a player had, on generated games and on generated keys with a
+  second tab playing too.
 - The bench and its message fit in 1280 by 800, and no screen overflows a phone.
 - Other keyboards play as a US one does. test/layouts.py presses Russian, French and Dvorak keys in
   Chromium, and every key of layouts that are drawn at random.
@@ -194,6 +207,8 @@ layout, or any browser but Chromium. So the wait for a screen reader is only an 
   work, and drop a join's music but not its words.
 - The wanted edge has no strip on the bench, so it lights the open edge's steps as it plays.
 - With no candidates left, Shift+S and X say what S does. The search's buttons are never disabled.
+- U during a try is like any other key. It can't call the try off, and after a fit it does nothing else.
+- On the closing screen, U has no button, and its answer stops the tune as W's does.
 - A melody's wait counts only the message, and nothing else that a screen reader may be saying.
 - The last join leaves the focus on a button that's still there.
 - The closing screen has no bench, so a screen reader may keep M and Escape for itself. Both have
@@ -209,8 +224,8 @@ layout, or any browser but Chromium. So the wait for a screen reader is only an 
 
 ## The code
 
-In site/src, rules/ has the edges, the maker, the game and the search, and sound/ has the scores and
-the synthesizer. play/ turns keys into moves and answers them, and views/ draws the page.
+In site/src, rules/ has the edges, the maker, the game, the search and U's history, and sound/ has the
+scores and the synthesizer. play/ turns keys into moves and answers them, and views/ draws the page.
 
 It uses Stet's look, icons, dialogs and shortcuts. It leaves out toasts, since every message goes to
 one line that stays put and is read out once, and widgets/list_keys, since the arrows change the
