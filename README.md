@@ -91,6 +91,11 @@ And U always says in words what it did.
 
 ## The rules that it keeps
 
+The proofs cover each rule by itself. That a key or a button uses the right rule, on the puzzle that's
+showing, and does nothing more, is only tested. So is what a key does during a try, when the verdict
+comes first and may be shortened, or may take the key's place. For sound, the proofs cover which notes
+are asked for, and not what comes out of the speaker.
+
 Proved, of the pieces and the game:
 
 - Two edges fit just when one is the exact reversed complement of the other. A try joins them if they
@@ -111,48 +116,47 @@ Proved, of the search:
   them, unless the player has ruled out that way of lying in that place.
 - S goes to the nearest candidate after the edge in hand, and Shift+S to the nearest before it. They
   turn no other piece, and leave the candidates as they were, so S reaches every one.
-- Two games at the same open edge have the same candidates in the same order if the same edges are
-  straight, and the same ones have missed or been marked, whatever their shapes and answers are. That
-  the words give no more away is only tested.
+- The candidates give no answer away. They and their order depend only on where the open edge is, and
+  on which edges are straight, have missed or are marked. That the words give no more away is only
+  tested.
 - Apart from what U puts back, only X adds a mark, and just for a candidate in hand. Only Shift+X and
   a hint take marks away, and just those that the rules above give. A, S, X and Shift+X leave the score
   alone, and what's proved of a try and of dead ends holds whatever is marked.
 
 Proved, of taking back:
 
-- U after any move that changed the bench puts the bench back as it was. The history keeps just the
-  last 50 changes to the bench since the last join, and each U goes back through one of them. That
-  every move reaches the history, and that a reload or a fresh start empties it, is only tested.
-- U leaves the joins, the misses, the hints and the lamp as they are. It changes nothing if the game
-  isn't the one that this tab's moves led to.
+- After any move that changed the bench, other than a join, U puts the bench back as it was. Each
+  further U goes back one more change, as far as 50 or the last join. That the page remembers every
+  move, and forgets them at a reload or a fresh start, is only tested.
+- U leaves the joins, the misses, the hints and the lamp as they are. It changes nothing if another tab
+  has left the game different from how this one did.
 - If U takes back a move, its words begin "Taken back.", and it plays the open edge if that changed,
   and otherwise the edge in hand. If not, it says "Nothing to take back.", and changes and plays
   nothing. The words after "Taken back." are only tested.
 
-Proved, of the scores and words that answer a move:
+Proved, of the sounds and words that answer a move:
 
-- Every move has an answer, in words or in sound. Neither making it nor working that out panics.
+- Every move has an answer, in words or in sound. Neither the move nor its answer can crash.
 - Hearing, turning, picking up, a hint and going to an open edge each play the edge that they're
-  about, in full. A finger plays the step that it's on, and can't slide off the edge. A higher step
-  has a higher pitch, and the two edges' melodies mirror each other just when they fit.
+  about, in full. A higher step has a higher pitch, and the two edges' melodies mirror each other just
+  when they fit.
+- Touching a step plays that step, and comma and period never run off the edge. Which step a key or a
+  finger lands on is only tested.
 - A plays the edge that would fit, and its notes are J's just when that edge is in hand. S and X play
   the candidate that they leave in hand, and nothing if there's none.
 - A try flutters at just the steps that gap, and buzzes at just those that collide, so only a fit is
   smooth. The words of a miss name just those steps, each under the right heading.
 - A phrase's melody is the joined edge's heights in order, and then a note to land on. A join plays its
   own phrase, and the last plays the whole tune, which is one phrase for each join, in order.
-- With a speech setting, a melody that's in the same answer as a message comes after a silence of
-  40 or 75 ms a character. All the scores go that way, but for the examples and the settings' sample.
+- With a speech setting, a melody that comes with a message waits for it, by 40 or 75 ms a character.
+  The examples and the settings' sample have no message, and play at once. This proof assumes that
+  pages run as Stet says they do, and they're experimental.
 
 Proved, of the keyboard:
 
 - A key isn't taken for the one in its US place if Ctrl, Alt or Meta is held, or if it types a letter
   from A to Z, a digit, a comma, a period or a question mark. What the other keys are taken for is
   only tested, and so is AltGr.
-
-The proofs stop at the score that's handed to the speaker, and don't cover play/session.stet's choice
-of which game, move and edge to answer, or when. The proof of the wait also assumes that the page
-behaves as Stet's experimental model says.
 
 Checked as the page runs:
 
