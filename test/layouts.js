@@ -17,13 +17,6 @@ window.OscillatorNode = class extends OscillatorNode {
 
 addEventListener("keydown", (event) => (lastKey = event), { capture: true });
 
-const pause = () => new Promise((resolve) => setTimeout(resolve));
-
-async function find(selector) {
-  while (!document.querySelector(selector)) await pause();
-  return document.querySelector(selector);
-}
-
 // `pitches` has the MIDI note of each oscillator since the last look, overtones included.
 async function look() {
   await pause();

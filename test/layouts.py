@@ -3,21 +3,12 @@
 
 The page's own tests can say what a key types, but not where on the keyboard it is.
 """
-import contextlib
-import http.server
-import itertools
 import json
-import os
-import pathlib
 import random
-import shutil
-import signal
 import string
-import subprocess
-import sys
-import tempfile
-import threading
 import types
+
+import chromium
 
 MODIFIERS = {"alt": 1, "ctrl": 2, "meta": 4, "shift": 8}
 
@@ -39,47 +30,11 @@ OWN = string.ascii_letters + string.digits + ",.?"
 OTHERS = [*"жЖφשéßıİ٣२ก§ि𞤢", "لا", *(sign for sign in string.punctuation if sign not in OWN)]
 
 
-class Handler(http.server.SimpleHTTPRequestHandler):
-    def __init__(self, *arguments):
-        super().__init__(*arguments, directory=os.environ["SITE"])
-
-    def log_message(self, *_):
-        pass
-
-
-class Tab:
-    """A tab that's driven by Chromium's DevTools protocol."""
-
-    def __init__(self, requests, replies, origin):
-        self.requests, self.replies, self.origin = requests, replies, origin
-        self.ids, self.session, self.unread = itertools.count(1), {}, b""
-        target = self.call("Target.createTarget", url="about:blank")
-        self.session = self.call("Target.attachToTarget", **target, flatten=True)
-        self.call("Page.enable")
-        self.call("Page.addScriptToEvaluateOnNewDocument", source=pathlib.Path(__file__).with_suffix(".js").read_text())
-
-    def call(self, method, **params):
-        number = next(self.ids)
-        request = {"id": number, "method": method, "params": params, **self.session}
-        os.write(self.requests, json.dumps(request).encode() + b"\0")
-        while True:
-            while b"\0" not in self.unread:
-                self.unread += os.read(self.replies, 65536) or sys.exit("Chromium has gone.")
-            line, self.unread = self.unread.split(b"\0", 1)
-            reply = json.loads(line)
-            if reply.get("id") == number:
-                assert "error" not in reply and "exceptionDetails" not in reply["result"], reply
-                return reply["result"]
-
-    def run(self, script):
-        return self.call("Runtime.evaluate", expression=script, awaitPromise=True, returnByValue=True)["result"].get("value")
+class Keyboard(chromium.Tab):
+    scripts = ["layouts.js"]
 
     def look(self):
         return types.SimpleNamespace(**self.run("look()"))
-
-    def visit(self, puzzle, showing):
-        self.call("Page.navigate", url=f"{self.origin}/?puzzle={puzzle}")
-        self.run(f"find({showing!r}).then(() => true)")
 
     def click(self, selector):
         self.run(f"document.querySelector({selector!r}).click()")
@@ -113,29 +68,6 @@ class Tab:
         after = self.look()
         assert not after.has_help
         return after
-
-
-@contextlib.contextmanager
-def open_tab(chromium):
-    server = http.server.ThreadingHTTPServer(("127.0.0.1", 0), Handler)
-    threading.Thread(target=server.serve_forever, daemon=True).start()
-    flags = ["--headless", "--no-sandbox", "--disable-background-networking", "--remote-debugging-pipe"]
-    with tempfile.TemporaryDirectory(ignore_cleanup_errors=True) as profile:
-        # Chromium reads requests from descriptor 3, and replies on 4.
-        browser = subprocess.Popen(
-            ["sh", "-c", 'exec "$@" 3<&0 4>&1 >&2', "sh", chromium, *flags, f"--user-data-dir={profile}"],
-            stdin=subprocess.PIPE,
-            stdout=subprocess.PIPE,
-            stderr=subprocess.DEVNULL,
-            start_new_session=True,
-        )
-        signal.signal(signal.SIGALRM, lambda *_: sys.exit("The page has stopped answering."))
-        signal.alarm(300)
-        try:
-            yield Tab(browser.stdin.fileno(), browser.stdout.fileno(), f"http://127.0.0.1:{server.server_port}")
-        finally:
-            os.killpg(browser.pid, signal.SIGKILL)
-            browser.wait()
 
 
 def flute(*heights):
@@ -248,16 +180,11 @@ def check_what_never_goes_by_its_place(tab):
     assert tab.run("document.activeElement.value") == "é§"
 
 
-names = [os.environ.get("CHROME_PATH", ""), "chromium", "chromium-browser", "google-chrome"]
-found = next(filter(None, map(shutil.which, names)), None)
-if found:
-    with open_tab(found) as opened:
-        check_what_never_goes_by_its_place(opened)
-        check_any_layout_plays_as_the_us_one_does(opened)
-        check_dvorak_and_us(opened)
-        check_russian(opened)
-        check_the_search_in_russian(opened)
-        check_a_whole_puzzle_in_russian(opened)
-        check_french(opened)
-else:
-    pathlib.Path(os.environ["SKIP_FILE"]).write_text("Chromium isn't installed.")
+with chromium.open_tab(Keyboard) as opened:
+    check_what_never_goes_by_its_place(opened)
+    check_any_layout_plays_as_the_us_one_does(opened)
+    check_dvorak_and_us(opened)
+    check_russian(opened)
+    check_the_search_in_russian(opened)
+    check_a_whole_puzzle_in_russian(opened)
+    check_french(opened)
