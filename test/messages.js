@@ -14,3 +14,35 @@ function linesInSight() {
   const words = named("#message span");
   return linesOf(words).map((line) => shows(words, line));
 }
+
+const controls = () => [...document.querySelectorAll("main button, nav button, .strip, .ribbon")];
+
+// The buttons that answer with a screen or a dialog are left out.
+function pickControl(share) {
+  const opens = /^(New puzzle|Sound and speech|Help|Choose another)/;
+  const choices = controls().filter((control) => !opens.test(control.textContent));
+  const control = choices[Math.floor(share * choices.length)];
+  named("[data-picked]")?.removeAttribute("data-picked");
+  control.setAttribute("data-picked", "");
+  return control.ariaLabel ?? (control.matches("button") ? control.textContent : control.getAttribute("class"));
+}
+
+// Whether the message is over any part of a target.
+function isUnderMessage(target) {
+  const [box, message] = [target, "#message"].map((name) => named(name).getBoundingClientRect());
+  return box.left < message.right && message.left < box.right && box.top < message.bottom && message.top < box.bottom;
+}
+
+// Each message is a new element, even if its words are the same as the last one's.
+function hasNewMessage() {
+  const words = named("#message span");
+  return !words.wasSeen && (words.wasSeen = true);
+}
+
+// Scrolls the message to its end, and back.
+function showsTheLastLine() {
+  named("#message").scrollTop = 1e6;
+  const isShown = linesInSight().at(-1);
+  named("#message").scrollTop = 0;
+  return isShown;
+}
