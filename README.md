@@ -44,6 +44,12 @@ comes with a message waits for it, by 40 ms a character for a screen reader and 
 voice. That includes a join's phrase and the finished tune. Escape or another move drops music that's
 waiting, even a move in another tab. A single step under a finger always sounds at once.
 
+A new message is in sight however far you've scrolled, on screens from 320 by 568 up. If all of it
+can't be seen in its place under the bench, it's pinned to the top or the bottom of the screen,
+whichever leaves more room beside the button or edge that you're using. That stays where it is, and so
+does the focus. A message that's too long for the room shows its beginning, and scrolls. It goes back
+to its place when you next scroll the page, tap the message, or Tab to a button that's under it.
+
 The focus follows a piece between the box and nearby. If a move removes what had the focus, or nothing
 had it, it goes to the bench, or to the closing heading once the puzzle is complete. Otherwise it
 stays where it is, even at the last join.
@@ -176,6 +182,8 @@ Only tested:
 - U goes back through the benches that a player had, on generated games and on generated keys with a
   second tab playing too.
 - The bench and its message fit in 1280 by 800, and no screen overflows a phone.
+- A new message is in sight, and neither moves nor hides what was tapped. test/messages.py taps buttons
+  and edges at random in Chromium, on screens of many sizes.
 - Other keyboards play as a US one does. test/layouts.py presses Russian, French and Dvorak keys in
   Chromium, and every key of layouts that are drawn at random.
 - Escape or another move drops music that's waiting. No key, and no button at the top of the page,
@@ -232,5 +240,5 @@ In site/src, rules/ has the edges, the maker, the game, the search and U's histo
 scores and the synthesizer. play/ turns keys into moves and answers them, and views/ draws the page.
 
 It uses Stet's look, icons, dialogs and shortcuts. It leaves out toasts, since every message goes to
-one line that stays put and is read out once, and widgets/list_keys, since the arrows change the
+one line that stays until the next, keeps clear of what's in use and is read out once, and widgets/list_keys, since the arrows change the
 saved game, where the rules' claims cover them, and don't move the focus.

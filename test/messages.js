@@ -46,3 +46,9 @@ function showsTheLastLine() {
   named("#message").scrollTop = 0;
   return isShown;
 }
+
+// Waits for a try's verdict, and for the edges to slide apart again.
+async function endOfTry() {
+  while (named(".pressed") || named(".lower")?.getAnimations().length) await frame();
+  await settle();
+}

@@ -65,14 +65,13 @@ def tap_at_random(phone, draw, height, what):
     is_button = phone.run(f"named({PICKED!r}).matches('button')")
 
     # A player who has finished with one message can scroll to anything that it was over.
-    phone.ask("scrollToShow", "h1", 0)
-    phone.ask("scrollToShow", "#tune-title", 0)
+    phone.run("scrollBy(0, scrollY < 5 ? 5 : -5); frame()")
     phone.ask("scrollToShow", PICKED, draw.choice([0, 1, draw.random()]))
     assert not phone.ask("isUnderMessage", PICKED), f"{what}: it's under the last message"
 
     was = phone.tap_on(PICKED)
     if phone.run("named('.pressed') !== null"):
-        phone.run("(async () => { while (named('.pressed')) await frame(); await settle() })()")
+        phone.ask("endOfTry")
     if not phone.ask("hasNewMessage"):
         return
 
@@ -117,8 +116,47 @@ def check_keys_leave_the_edges_in_sight(phone):
             assert phone.run("document.activeElement.id") == "bench", what
 
 
+def check_putting_it_back(phone):
+    def is_pinned():
+        return phone.run("named('[data-pinned]') !== null")
+
+    phone.set_screen(390, 664)
+    phone.start()
+    phone.ask("scrollToShow", "h1", 1)
+    phone.tap_on("Share")
+    phone.run("getSelection().selectAllChildren(named('#message'))")
+    phone.click("#message")
+    assert is_pinned(), "the link went away as it was selected"
+    phone.run("getSelection().empty()")
+    phone.tap_on("#message")
+    assert not is_pinned(), "a tap didn't put the message back"
+
+    phone.tap_on("Share")
+    for _ in range(16):
+        phone.press("Tab")
+        assert not phone.run("named('button:focus') && isUnderMessage('button:focus')"), "Tab led under the message"
+
+    phone.ask("scrollToShow", "h1", 1)
+    phone.press("t")
+    phone.call("Input.synthesizeScrollGesture", x=20, y=110, yDistance=-100, speed=40)
+    phone.ask("endOfTry")
+    assert all(phone.ask("linesInSight")), "a verdict that came during a scroll is out of sight"
+
+
+def check_a_verdict_scrolls_nothing(phone):
+    """With less motion, the edges are back in their places by the time that the verdict is drawn."""
+    phone.call("Emulation.setEmulatedMedia", features=[{"name": "prefers-reduced-motion", "value": "reduce"}])
+    phone.set_screen(320, 568)
+    phone.start()
+    was = phone.run("scrollY")
+    phone.press("t Escape")
+    assert phone.run("scrollY") == was > 0
+
+
 with chromium.open_tab(Phone) as opened:
     check_whatever_is_tapped(opened)
     check_keys_leave_the_edges_in_sight(opened)
     check_share_and_the_board(opened)
     check_a_try_and_a_hint(opened)
+    check_putting_it_back(opened)
+    check_a_verdict_scrolls_nothing(opened)

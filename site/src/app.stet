@@ -2,6 +2,7 @@ import site
 import widgets/dialog
 import ./play/keys
 import ./play/session
+import ./play/sight { BrowserSight, Sight }
 import ./play/visit
 import ./sound/player
 import ./sound/speaker { BrowserSpeaker, Speaker }
@@ -14,7 +15,7 @@ import ./views/workshop { Workshop }
 
 const config = site.Config { base: "./" }
 
-with Speaker = BrowserSpeaker {}
+with Speaker = BrowserSpeaker {}, Sight = BrowserSight {}
 
 // No melody gets round the wait in `present`, but for the examples and samples, which have no
 // words.

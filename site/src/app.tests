@@ -1,13 +1,15 @@
 import json
 import test_tabs { css, open_tab, wait }
 import ./helpers {
-  QuietSpeaker, heard, last_score, open_small_puzzle, press_keys, said, saved_game, start_puzzle,
+  NoSight, QuietSpeaker, heard, last_score, open_small_puzzle, press_keys, said, saved_game,
+  start_puzzle,
 }
+import ./play/sight { Sight }
 import ./rules/game { Game }
 import ./rules/maker { linked_puzzle }
 import ./sound/speaker { Speaker }
 
-with test_tabs, Speaker = QuietSpeaker {}
+with test_tabs, Speaker = QuietSpeaker {}, Sight = NoSight {}
 
 test "F plays the open edge, and the arrows pick up, turn and play the pieces" {
   tab = open_small_puzzle()
@@ -173,34 +175,5 @@ test "two tabs that try the same fit at once make one join" {
   wait(5s)
   for each_tab in [tab, other] {
     expect each_tab.texts(css(".progress")) == ["2 of 4 pieces · 1 try"]
-  }
-}
-
-test "nothing that a player does at random breaks the page" {
-  set_time_limit(120s)
-  tab = if each(true, false) { open_small_puzzle() } else { open_tab("/") }
-  tab.run_random_steps(120)
-}
-
-test "every screen fits a phone" {
-  tab = open_tab("/?puzzle=sixteen-virtuoso-1")
-  tab.resize(340, 700)
-  expect not tab.overflows_horizontally(css("html"))
-  tab.click("Start listening")
-  expect not tab.overflows_horizontally(css("html"))
-  press_keys(tab, "s x left t escape k")
-  expect tab.is_visible("In your hand · tried · ruled out")
-  expect not tab.overflows_horizontally(css("html"))
-  tab.click("Help")
-  expect not tab.overflows_horizontally(css("dialog"))
-}
-
-test "the bench and its longest messages fit in 1280 by 800" {
-  tab = start_puzzle("sixteen-virtuoso-1")
-  tab.resize(1280, 800)
-  for keys in ["", "s x left t escape l", "k right ".repeat(15) + "h w"] {
-    press_keys(tab, keys)
-    message = tab.bounding_box(css(".message"))
-    expect tab.bounding_box(css("#bench")).y >= 0.0 and message.y + message.height <= 800.0
   }
 }

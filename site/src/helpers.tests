@@ -5,6 +5,7 @@
 import json
 import test_tabs { BrowserTab, css, open_blank_tab, open_tab, wait }
 import ./play/keys { commands }
+import ./play/sight { Sight }
 import ./rules/game { Game }
 import ./rules/puzzle { small_puzzle }
 import ./sound/score { Score }
@@ -18,6 +19,14 @@ pub data QuietSpeaker {}
 pub QuietSpeaker is Speaker {
   fn play(self, _score: Score, _volume: Int) {}
   fn say(self, _words: Str) {}
+}
+
+// The simulated browser has no layout. test/messages.py looks at where the messages are.
+pub data NoSight {}
+
+pub NoSight is Sight {
+  fn follow_player(self) {}
+  fn keep_message(self) {}
 }
 
 pub fn open_small_puzzle() -> BrowserTab {
@@ -89,4 +98,11 @@ pub fn any_key(number: u8) -> Text {
   var names: List<Text> = ["1", "6"]
   for command in commands { names.push("{command.keys}") }
   names[Int(number) % names.size]
+}
+
+pub fn click_the_edge_below_puffin(tab: BrowserTab) {
+  tab.point_at(css(".board"), 50.0, 100.0)
+  tab.pointer_down()
+  tab.pointer_up()
+  expect said(tab) == "Below Puffin, row 2, column 1."
 }

@@ -1,12 +1,13 @@
 // The rules are proved of their own functions. These check that the keys hand them the right game.
 import test_tabs { BrowserTab, css, open_tab, wait }
-import ../helpers { QuietSpeaker, any_key, last_score, line_up_a_fit, saved_game }
+import ../helpers { NoSight, QuietSpeaker, any_key, last_score, line_up_a_fit, saved_game }
 import ../rules/game { Game }
 import ../rules/recipe { Difficulty }
 import ../sound/score { Score }
 import ../sound/speaker { Speaker }
+import ./sight { Sight }
 
-with test_tabs, Speaker = QuietSpeaker {}
+with test_tabs, Speaker = QuietSpeaker {}, Sight = NoSight {}
 
 test "each key is the one that README.md gives" {
   for (key, order) in [

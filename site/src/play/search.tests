@@ -2,12 +2,13 @@
 import json
 import test_tabs { BrowserTab, css, open_blank_tab, open_tab, wait }
 import ../helpers {
-  QuietSpeaker, answer_to, choose_setting, heard, last_score, press_keys, said, saved_game,
+  NoSight, QuietSpeaker, answer_to, choose_setting, heard, last_score, press_keys, said, saved_game,
   start_first_puzzle, start_puzzle,
 }
 import ../sound/speaker { Speaker }
+import ./sight { Sight }
 
-with test_tabs, Speaker = QuietSpeaker {}
+with test_tabs, Speaker = QuietSpeaker {}, Sight = NoSight {}
 
 fn count_shown(tab: BrowserTab) -> Text { tab.texts(css(".count")).join(" ") }
 

@@ -11,6 +11,7 @@ import ./focus
 import ./reply {
   Move, Reply, go_back, make_move, reply_to, slide, steps_of, touch, verdict, waits_for_its_words,
 }
+import ./sight { Sight }
 import ./words
 
 live saved = storage.slot("game", Game(maker.make(first_recipe)), on.outside_change: catch_up())
@@ -190,4 +191,5 @@ fn present(reply: Reply) {
 
 fn show(sentence: Str) {
   @message = Message { words: sentence, number: @message.number + 1 }
+  Sight.keep_message()
 }

@@ -1,13 +1,14 @@
 import test_tabs { BrowserTab, css, open_tab, wait }
 import ../helpers {
-  QuietSpeaker, any_key, choose_setting, heard, last_score, line_up_a_fit, press_keys, said,
-  start_first_puzzle,
+  NoSight, QuietSpeaker, any_key, choose_setting, heard, last_score, line_up_a_fit, press_keys,
+  said, start_first_puzzle,
 }
 import ../sound/preferences { Narration }
 import ../sound/speaker { Speaker }
 import ./keys { commands }
+import ./sight { Sight }
 
-with test_tabs, Speaker = QuietSpeaker {}
+with test_tabs, Speaker = QuietSpeaker {}, Sight = NoSight {}
 
 const magpie_joined =
   "Joined! Magpie lands in row 1, column 2. It's black and white, with a long tail. 2 to go. "

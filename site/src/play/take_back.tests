@@ -2,13 +2,14 @@
 import json
 import test_tabs { BrowserTab, css, open_tab, wait }
 import ../helpers {
-  QuietSpeaker, answer_to, any_key, choose_setting, heard, last_score, line_up_a_fit, said,
+  NoSight, QuietSpeaker, answer_to, any_key, choose_setting, heard, last_score, line_up_a_fit, said,
   press_keys, saved_game, start_first_puzzle, start_puzzle,
 }
 import ../rules/game { Game }
 import ../sound/speaker { Speaker }
+import ./sight { Sight }
 
-with test_tabs, Speaker = QuietSpeaker {}
+with test_tabs, Speaker = QuietSpeaker {}, Sight = NoSight {}
 
 fn expect_nothing_to_take_back(tab: BrowserTab) {
   save = tab.stored(:local, "game")

@@ -1,15 +1,16 @@
 // What's asked before one puzzle replaces another, and which puzzle the address names.
 import json
 import test_tabs { BrowserTab, css, open_tab, wait }
-import ../helpers { QuietSpeaker, broken_link, press_keys, saved_game, start_first_puzzle }
+import ../helpers { NoSight, QuietSpeaker, broken_link, press_keys, saved_game, start_first_puzzle }
 import ../rules/game { Game, join_one }
 import ../rules/grid { Grid }
 import ../rules/maker { linked_puzzle }
 import ../rules/recipe { Difficulty, Recipe, first_recipe }
 import ../sound/speaker { Speaker }
 import ./keys { commands }
+import ./sight { Sight }
 
-with test_tabs, Speaker = QuietSpeaker {}
+with test_tabs, Speaker = QuietSpeaker {}, Sight = NoSight {}
 
 fn is_asking(tab: BrowserTab) -> Bool { tab.is_visible("Give up the puzzle that you're on?") }
 

@@ -1,9 +1,12 @@
 import test_tabs { BrowserTab, css, wait }
-import ../helpers { QuietSpeaker, heard, open_small_puzzle, press_keys, said, start_first_puzzle }
+import ../helpers {
+  NoSight, QuietSpeaker, heard, open_small_puzzle, press_keys, said, start_first_puzzle,
+}
+import ../play/sight { Sight }
 import ../sound/speaker { Speaker }
 import ./outline { curve_ends }
 
-with test_tabs, Speaker = QuietSpeaker {}
+with test_tabs, Speaker = QuietSpeaker {}, Sight = NoSight {}
 
 fn names(tab: BrowserTab) -> List<Text> { tab.texts(css(".name strong")) }
 

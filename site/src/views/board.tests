@@ -1,12 +1,13 @@
 import json
 import test_tabs { BrowserTab, css, open_blank_tab, wait }
-import ../helpers { QuietSpeaker, open_small_puzzle, press_keys, said }
+import ../helpers { NoSight, QuietSpeaker, open_small_puzzle, press_keys, said }
+import ../play/sight { Sight }
 import ../rules/game { Game }
 import ../rules/puzzle { recut_small_puzzle, small_puzzle }
 import ../sound/speaker { Speaker }
 import ./outline { curve_ends }
 
-with test_tabs, Speaker = QuietSpeaker {}
+with test_tabs, Speaker = QuietSpeaker {}, Sight = NoSight {}
 
 fn chosen_ribbon(tab: BrowserTab) -> Text { tab.attribute(css(".chosen .ribbon"), "d") else "" }
 

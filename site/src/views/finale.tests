@@ -1,11 +1,12 @@
 import test_tabs { BrowserTab, css, wait }
 import ../helpers {
-  QuietSpeaker, last_score, open_small_puzzle, play_to_the_end, press_keys, said,
+  NoSight, QuietSpeaker, last_score, open_small_puzzle, play_to_the_end, press_keys, said,
   start_first_puzzle,
 }
+import ../play/sight { Sight }
 import ../sound/speaker { Speaker }
 
-with test_tabs, Speaker = QuietSpeaker {}
+with test_tabs, Speaker = QuietSpeaker {}, Sight = NoSight {}
 
 fn melody() -> List<Int> {
   last_score()

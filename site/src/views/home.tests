@@ -1,15 +1,16 @@
 import test_tabs { BrowserTab, css, open_blank_tab, open_tab, wait }
 import ../helpers {
-  QuietSpeaker, broken_link, heard, open_small_puzzle, play_to_the_end, press_keys, said,
+  NoSight, QuietSpeaker, broken_link, heard, open_small_puzzle, play_to_the_end, press_keys, said,
   saved_game, start_first_puzzle,
 }
+import ../play/sight { Sight }
 import ../rules/grid { Grid }
 import ../rules/maker { linked_puzzle }
 import ../rules/recipe { Difficulty, Recipe, last_number }
 import ../sound/speaker { Speaker }
 import ./outline { piece_outline }
 
-with test_tabs, Speaker = QuietSpeaker {}
+with test_tabs, Speaker = QuietSpeaker {}, Sight = NoSight {}
 
 fn puzzle_title(tab: BrowserTab) -> List<Text> { tab.texts(css(".masthead p")) }
 

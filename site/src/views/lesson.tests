@@ -1,9 +1,10 @@
 import test_tabs { BrowserTab, css, open_tab, role, wait }
-import ../helpers { QuietSpeaker, heard, last_score, open_small_puzzle, said }
+import ../helpers { NoSight, QuietSpeaker, heard, last_score, open_small_puzzle, said }
+import ../play/sight { Sight }
 import ../sound/speaker { Speaker }
 import ./outline { curve_ends }
 
-with test_tabs, Speaker = QuietSpeaker {}
+with test_tabs, Speaker = QuietSpeaker {}, Sight = NoSight {}
 
 test "each example sounds as its caption says" {
   tab = open_tab("/")

@@ -1,8 +1,11 @@
 import test_tabs { BrowserTab, css, wait }
-import ../helpers { QuietSpeaker, choose_setting, last_score, open_small_puzzle, press_keys, said }
+import ../helpers {
+  NoSight, QuietSpeaker, choose_setting, last_score, open_small_puzzle, press_keys, said,
+}
+import ../play/sight { Sight }
 import ../sound/speaker { Speaker }
 
-with test_tabs, Speaker = QuietSpeaker {}
+with test_tabs, Speaker = QuietSpeaker {}, Sight = NoSight {}
 
 fn spoken() -> List<Text> {
   Speaker.say.calls.map(call => call.args.words).filter(words => words != "")

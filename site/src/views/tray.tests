@@ -1,8 +1,9 @@
 import test_tabs { BrowserTab, css, wait }
-import ../helpers { QuietSpeaker, open_small_puzzle, press_keys, said }
+import ../helpers { NoSight, QuietSpeaker, open_small_puzzle, press_keys, said }
+import ../play/sight { Sight }
 import ../sound/speaker { Speaker }
 
-with test_tabs, Speaker = QuietSpeaker {}
+with test_tabs, Speaker = QuietSpeaker {}, Sight = NoSight {}
 
 fn in_box(tab: BrowserTab) -> List<Text> { tab.texts(css(".panel:not(.nearby) .tile")) }
 fn nearby(tab: BrowserTab) -> List<Text> { tab.texts(css(".nearby .tile")) }

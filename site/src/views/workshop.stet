@@ -7,6 +7,7 @@ import ./bench { Bench }
 import ./board { Board }
 import ./controls { KeyButton }
 import ./finale { Finale }
+import ./message { MessageLine }
 import ./staff { Staff }
 import ./tray { Tray }
 
@@ -31,9 +32,7 @@ pub view Workshop() {
       } else {
         <Finale game={game}/>
       }
-      <p id="message" class="message" role="status">
-        <span key={session.message.number}>{session.message.words}</span>
-      </p>
+      <MessageLine/>
       if game.is_complete() { <TunePanel game={game}/> } else { <Tray game={game}/> }
     </div>
     <div class="column">

@@ -1,11 +1,12 @@
 // Where the focus is after a move.
 import test_tabs { BrowserTab, css, open_tab, wait }
 import ../helpers {
-  QuietSpeaker, any_key, line_up_a_fit, press_keys, said, saved_game, start_first_puzzle,
+  NoSight, QuietSpeaker, any_key, click_the_edge_below_puffin, line_up_a_fit, press_keys, said, saved_game, start_first_puzzle,
 }
+import ../play/sight { Sight }
 import ../sound/speaker { Speaker }
 
-with test_tabs, Speaker = QuietSpeaker {}
+with test_tabs, Speaker = QuietSpeaker {}, Sight = NoSight {}
 
 fn is_on_piece_in_box(tab: BrowserTab, bird: Str) -> Bool {
   tab.is_focused(css(".panel:not(.nearby) .tile", text: bird))
@@ -81,29 +82,10 @@ test "the focus is kept when it's another tab that moves the piece" {
   expect is_on_bench(tab)
 }
 
-fn click_the_edge_below_puffin(tab: BrowserTab) {
-  tab.point_at(css(".board"), 50.0, 100.0)
-  tab.pointer_down()
-  tab.pointer_up()
-  expect said(tab) == "Below Puffin, row 2, column 1."
-}
-
 test "a click on the board, which can't take the focus, leaves it on the bench" {
   tab = start_first_puzzle()
   click_the_edge_below_puffin(tab)
   expect is_on_bench(tab)
-}
-
-test "a tap on the board doesn't scroll a phone back to the bench" {
-  tab = start_first_puzzle()
-  tab.resize(340, 500)
-  tab.focus("Where am I?")
-  board = tab.bounding_box(css(".board"))
-  click_the_edge_below_puffin(tab)
-  expect is_on_bench(tab)
-
-  // The message above has got shorter, and the browser makes up for that in whole pixels.
-  expect (tab.bounding_box(css(".board")).y - board.y).abs() < 1.0
 }
 
 // Places for the focus: the pieces, things that go with the last join, and things that stay.

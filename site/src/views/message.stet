@@ -1,0 +1,25 @@
+// The line on which every message is shown, and given to a screen reader.
+import ../play/session
+import ../play/sight { Sight }
+
+pub view MessageLine() {
+  <div
+    id="message-place"
+    class="message-place"
+    style.height={if sight.place_height is some(height) { "{height}px" }}
+    on.mount={
+      Sight.follow_player()
+      Sight.keep_message()
+    }
+  >
+    <p
+      id="message"
+      class="message"
+      role="status"
+      data-pinned={sight.pin?.side.name}
+      style.--room={if sight.pin is some(pin) { "{pin.room}px" }}
+    >
+      <span key={session.message.number}>{session.message.words}</span>
+    </p>
+  </div>
+}
