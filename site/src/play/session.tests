@@ -155,6 +155,41 @@ test "whichever key or button cuts a try short, its verdict is read aloud" {
   expect last_spoken().starts_with(opening)
 }
 
+// What's in front begins with the words, and they have the focus, so a screen reader reads them.
+fn begins_with(tab: BrowserTab, front: Str, words: Str) -> Bool {
+  tab.texts(css(front)).join("").starts_with(words)
+    and tab.is_focused(css("{front} p", text: words))
+}
+
+test "New puzzle during a try begins the first screen with its verdict, until the player leaves" {
+  narration = each(Narration.screen_reader, :aloud)
+  tab = start_with(narration)
+  press_keys(tab, "s s t")
+  tab.click("New puzzle")
+  wait(15s)
+  expect begins_with(tab, "main", magpie_joined) and heard().is_empty()
+  expect Speaker.say.calls.count(call => call.args.words == magpie_joined)
+    == if narration == :aloud { 1 } else { 0 }
+  tab.click("Back to my puzzle")
+  tab.click("New puzzle")
+  expect not tab.is_visible(magpie_joined) and tab.is_focused(css(".pitch h2"))
+}
+
+test "a dialog that's opened during a try begins with its verdict, and the next one doesn't" {
+  (button, close, first) =
+    each(("Help", "Close", css("#help-title")), ("Sound and speech", "Done", "Steady"))
+  verdict = "No fit. Collides at steps 3 and 4. Gaps at steps 1 and 2."
+  tab = start_first_puzzle()
+  press_keys(tab, "s t")
+  tab.click(button)
+  wait(try_time)
+  expect begins_with(tab, "dialog", verdict)
+  tab.click(close)
+  expect tab.texts(css(".progress")) == ["1 of 4 pieces · 1 try"] and tab.is_focused(button)
+  tab.click(button)
+  expect not tab.has_text(css("dialog"), verdict) and tab.is_focused(first)
+}
+
 type Step = press(u8) | try_a_fit | try_as_it_is | pause(Pause)
 type Steps = List<Step> where it.size <= 20
 
