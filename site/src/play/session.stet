@@ -124,7 +124,7 @@ pub fn hush() {
 
 // Leaves nothing playing or pending, for when the player turns to something else. If a try was
 // under way, its verdict is still read out, and this returns those words.
-pub fn step_away() -> ignorable Text {
+pub fn step_away() -> Text {
   if finish_try() {
     player.drop_music()
     return @message.words

@@ -190,6 +190,27 @@ test "a dialog that's opened during a try begins with its verdict, and the next 
   expect not tab.has_text(css("dialog"), verdict) and tab.is_focused(first)
 }
 
+test "whichever button at the top cuts a try short, the whole verdict is shown and given to a screen reader" {
+  set_time_limit(120s)
+  keys = each("t", "s s t", "s s t escape t escape up up t")
+
+  // A friend hears the same try out.
+  friend = open_tab("/?puzzle=four-gentle-1", browser: "friend")
+  friend.click("Start listening")
+  press_keys(friend, keys)
+  wait(try_time)
+  verdict = said(friend)
+
+  tab = start_first_puzzle()
+  press_keys(tab, keys)
+  button = each(0..=tab.count(css("nav > *")))
+  if button == 0 { tab.press("?") } else { tab.click(css("nav > :nth-child({button})")) }
+  wait(try_time)
+  front = if tab.count(css("dialog")) > 0 { "dialog" } else { "main" }
+  status = tab.texts(css("{front} [role=status]")).join("")
+  expect status.starts_with(verdict) or begins_with(tab, front, verdict)
+}
+
 type Step = press(u8) | try_a_fit | try_as_it_is | pause(Pause)
 type Steps = List<Step> where it.size <= 20
 
