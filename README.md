@@ -50,6 +50,9 @@ whichever leaves more room beside the button or edge that you're using. That sta
 does the focus. A message that's too long for the room shows its beginning, and scrolls. It goes back
 to its place when you next scroll the page, tap the message, or Tab to a button that's under it.
 
+If "New puzzle", Help or "Sound and speech" cuts a try short, the screen or dialog that opens begins
+with the whole verdict. That has the focus, so a screen reader reads it, and it's gone once you've left.
+
 The focus follows a piece between the box and nearby. If a move removes what had the focus, or nothing
 had it, it goes to the bench, or to the closing heading once the puzzle is complete. Otherwise it
 stays where it is, even at the last join.
@@ -187,7 +190,8 @@ Only tested:
 - Other keyboards play as a US one does. test/layouts.py presses Russian, French and Dvorak keys in
   Chromium, and every key of layouts that are drawn at random.
 - Escape or another move drops music that's waiting. No key, and no button at the top of the page,
-  keeps the page's voice from starting a try's verdict.
+  keeps the page's voice from starting a try's verdict. After any of those buttons, the whole verdict
+  is on the screen or dialog that's in front, where it has the focus or is the message.
 - An unfinished puzzle that's been played is replaced only after a question about that very game,
   even if another tab has saved it in the meantime.
 - Unless the lamp is lit, the page doesn't draw or read out an unjoined shape. Two puzzles that differ

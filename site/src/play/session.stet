@@ -123,7 +123,7 @@ pub fn hush() {
 }
 
 // Leaves nothing playing or pending, for when the player turns to something else. If a try was
-// under way, its verdict is still read out, and this returns those words.
+// under way, its verdict is still read out, and this returns those words for the caller to show.
 pub fn step_away() -> Text {
   if finish_try() {
     player.drop_music()

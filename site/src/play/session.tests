@@ -177,7 +177,7 @@ test "New puzzle during a try begins the first screen with its verdict, until th
 
 test "a dialog that's opened during a try begins with its verdict, and the next one doesn't" {
   (button, close, first) =
-    each(("Help", "Close", css("#help-title")), ("Sound and speech", "Done", "Steady"))
+    each(("Help", "Close", css("#help-title")), ("Sound and speech", "Done", "Slow"))
   verdict = "No fit. Collides at steps 3 and 4. Gaps at steps 1 and 2."
   tab = start_first_puzzle()
   press_keys(tab, "s t")

@@ -30,6 +30,10 @@ pub var screen: Screen = if session.has_game and @invitation is none and not @is
 
 pub var popup: Popup? = none
 
+// The verdict of a try that was cut short by opening the first screen or the popup, if one was.
+pub var home_verdict = ""
+pub var popup_verdict = ""
+
 live playing_code = session.game.puzzle.recipe.code()
 
 // The address is what a reload opens and what a browser shares, so it follows the bench.
@@ -43,12 +47,13 @@ task name_the_puzzle {
 fn is_playing(recipe: Recipe) -> Bool { session.has_game and session.game.puzzle.recipe == recipe }
 
 pub fn open(popup: Popup) {
-  session.step_away()
+  @popup_verdict = session.step_away()
   @popup = popup
 }
 
 pub fn close_popup() {
-  session.step_away()
+  // No try can start behind a dialog, so this only stops its sound.
+  _ = session.step_away()
   @popup = none
 
   // What had the focus before the dialog may have been joined since.
@@ -56,7 +61,7 @@ pub fn close_popup() {
 }
 
 pub fn go_home() {
-  session.step_away()
+  @home_verdict = session.step_away()
   @screen = :home
 }
 

@@ -2,12 +2,14 @@ import widgets/dialog
 import widgets/shortcuts
 import ../play/keys
 import ./lesson { Lesson }
+import ./verdict { Verdict }
 
-pub view Help(on.close) {
+pub view Help(verdict: Str, on.close) {
   <dialog.Dialog class="help" aria-labelledby="help-title" on.close={on.close()}>
     <div class="stack">
+      <Verdict words={verdict}/>
       <header>
-        <h2 id="help-title" tabindex="-1" autofocus>"How to play"</h2>
+        <h2 id="help-title" tabindex="-1" autofocus={verdict.is_empty()}>"How to play"</h2>
         <button type="button" class="primary" on.click={on.close()}>"Close"</button>
       </header>
       <p>

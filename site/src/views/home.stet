@@ -6,18 +6,20 @@ import ../rules/puzzle { Puzzle }
 import ./board { Board }
 import ./chooser { Chooser }
 import ./lesson { Lesson }
+import ./verdict { Verdict }
 
 pub view Home() {
   live sample = part_solved(maker.showpiece(), 8)
 
   <div class="hero">
     <div class="pitch">
+      <Verdict words={visit.home_verdict}/>
       if visit.is_link_broken {
         <p class="broken-link" tabindex="-1" autofocus>
           "This link doesn't name a puzzle. Ask your friend for it again, or choose one here."
         </p>
       }
-      <h2 tabindex="-1" autofocus={not visit.is_link_broken}>
+      <h2 tabindex="-1" autofocus={not visit.is_link_broken and visit.home_verdict.is_empty()}>
         "You can't see these pieces. " <em>"You can hear them."</em>
       </h2>
       <p>

@@ -4,12 +4,14 @@ import ../sound/player
 import ../sound/preferences { Narration, Volume }
 import ../sound/score { Pace, trace }
 import ./controls { Choice }
+import ./verdict { Verdict }
 
-pub view SoundSettings(on.close) {
+pub view SoundSettings(verdict: Str, on.close) {
   live chosen = preferences.chosen
 
   <dialog.Dialog aria-labelledby="sound-title" on.close={on.close()}>
     <div class="stack">
+      <Verdict words={verdict}/>
       <h2 id="sound-title">"Sound and speech"</h2>
       <fieldset>
         <legend>"Pace of an edge"</legend>
