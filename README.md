@@ -53,6 +53,9 @@ to its place when you next scroll the page, tap the message, or Tab to a button 
 If "New puzzle", Help or "Sound and speech" cuts a try short, the screen or dialog that opens begins
 with the whole verdict. That has the focus, so a screen reader reads it, and it's gone once you've left.
 
+Nothing scrolls sideways, at widths from 320 and with the browser's font at up to 32 pixels. Text keeps
+its size, so margins give way, labels and links wrap, and an edge's numbers may take two rows.
+
 The focus follows a piece between the box and nearby. If a move removes what had the focus, or nothing
 had it, it goes to the bench, or to the closing heading once the puzzle is complete. Otherwise it
 stays where it is, even at the last join.
@@ -184,7 +187,8 @@ Only tested:
   of the search, and played beside a twin that has the same straight edges and other answers.
 - U goes back through the benches that a player had, on generated games and on generated keys with a
   second tab playing too.
-- The bench and its message fit in 1280 by 800, and no screen overflows a phone.
+- The bench and its message fit in 1280 by 800. Every screen and dialog fits at widths from 320 and
+  fonts up to 32 pixels, and test/large_text.py checks that no text is shrunk, cut off or overlapped.
 - A new message is in sight, and neither moves nor hides what was tapped. test/messages.py taps buttons
   and edges at random in Chromium, on screens of many sizes.
 - Other keyboards play as a US one does. test/layouts.py presses Russian, French and Dvorak keys in

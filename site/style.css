@@ -16,13 +16,17 @@
   --font-heading: "Iowan Old Style", "Palatino Linotype", Palatino, Georgia, serif;
   --font-size: 1rem;
   --radius: 10px;
+
+  /* Side margins are measured in this. It's 1rem, unless large text on a phone needs the room. */
+  --gutter: min(1rem, 5vw);
 }
 
 .page {
   --border: var(--line);
   --muted-foreground: var(--soft-ink);
   min-height: 100dvh;
-  padding: 0 max(clamp(0.75rem, 3vw, 2rem), calc(50% - 39rem)) 1.5rem;
+  padding: 0 max(clamp(0.75 * var(--gutter), 3vw, 2rem), calc(50% - 39rem)) 1.5rem;
+  overflow-wrap: anywhere;
   color: var(--ink);
   background: linear-gradient(var(--night) 45%, #2c2148);
 }
@@ -32,6 +36,7 @@
 .masthead nav { display: flex; flex-wrap: wrap; margin-inline-start: auto; }
 .masthead h1 { margin: 0; font-size: 1.5rem; }
 
+button { max-width: 100%; white-space: normal; }
 button:not(.primary, .ghost, .plain) { border-color: rgb(255 255 255 / 0.22); background: rgb(255 255 255 / 0.07); }
 button:not(.primary, .plain):hover { background: rgb(255 255 255 / 0.15); }
 button[aria-pressed="true"] { color: var(--open); }
@@ -42,7 +47,7 @@ button .key kbd { color: inherit; }
 button .key kbd kbd { border: 0; background: rgb(0 0 0 / 0.28); box-shadow: none; }
 button.primary .key kbd kbd { background: rgb(0 0 0 / 0.13); }
 
-.panel { display: grid; gap: 0.6rem; padding: 0.9rem 1rem; border: 1px solid var(--line); border-radius: 1rem; background: var(--panel); }
+.panel { display: grid; gap: 0.6rem; padding: 0.9rem var(--gutter); border: 1px solid var(--line); border-radius: 1rem; background: var(--panel); }
 .panel > header { display: flex; flex-wrap: wrap; align-items: center; justify-content: space-between; gap: 0.25rem 0.75rem; }
 .panel h2 { margin: 0; font-size: 1.15rem; }
 .panel > header p { margin: 0; color: var(--soft-ink); font-size: 0.875rem; }
@@ -60,4 +65,10 @@ dialog { border: 1px solid var(--line); color: var(--ink); background: var(--pan
   button .key { display: none; }
   .masthead nav { flex: 1 1 100%; justify-content: space-between; }
   .masthead nav button { padding-inline: 0.3rem; font-size: 0.9rem; }
+}
+
+/* Only large text makes a phone this narrow. */
+@media (max-width: 19rem) {
+  dialog { width: calc(100vw - var(--gutter)); max-width: none; padding-inline: var(--gutter); }
+  .confirm-buttons { flex-wrap: wrap; }
 }

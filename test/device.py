@@ -24,7 +24,7 @@ class Device(chromium.Tab):
         self.ask("settle")
 
     def start(self, puzzle="four-gentle-1"):
-        self.run("localStorage.clear()")
+        self.run("localStorage.clear(); localStorage.preferences = JSON.stringify({ pace: 'brisk' })")
         self.visit(puzzle, showing="form")
         self.click("Start listening")
 

@@ -5,7 +5,11 @@ import random
 import chromium
 from device import Device
 
-SCREENS = [(320, 568), (360, 640), (390, 664), (390, 844), (844, 568), (820, 1180), (1280, 568), (1280, 800), (900, 2000)]
+# Each has a width, a height and a font.
+SCREENS = [
+    (320, 568, 16), (360, 640, 16), (390, 664, 16), (390, 844, 16), (844, 568, 16), (820, 1180, 16),
+    (1280, 568, 16), (1280, 800, 16), (900, 2000, 16), (320, 568, 32), (390, 664, 24),
+]
 PICKED = "[data-picked]"
 
 
@@ -87,10 +91,10 @@ def tap_at_random(phone, draw, height, what):
 
 def check_whatever_is_tapped(phone):
     draw = random.Random(1)
-    for width, height in SCREENS:
-        phone.set_screen(width, height)
+    for width, height, font in SCREENS:
+        phone.set_screen(width, height, font)
         puzzle = draw.choice(["four-gentle-1", "nine-keen-42", "sixteen-virtuoso-999"])
-        what = f"{puzzle} at {width} by {height}"
+        what = f"{puzzle} at {width} by {height}, font {font}"
         phone.start(puzzle)
         expect_in_sight(phone, height / 2, f"{what}, the greeting")
         phone.press("l")
@@ -104,13 +108,13 @@ def check_whatever_is_tapped(phone):
 
 def check_keys_leave_the_edges_in_sight(phone):
     draw = random.Random(2)
-    for width, height in SCREENS:
-        phone.set_screen(width, height)
+    for width, height, font in SCREENS:
+        phone.set_screen(width, height, font)
         phone.start("sixteen-virtuoso-999")
         for key in "l3dw":
             phone.ask("scrollToShow", ".seam", draw.uniform(0.2, 0.8))
             phone.press(key)
-            what = f"{key} at {width} by {height}"
+            what = f"{key} at {width} by {height}, font {font}"
             expect_in_sight(phone, max(phone.box(".upper .strip")["top"], height - phone.box(".lower .strip")["bottom"]), what)
             assert not any(phone.ask("isUnderMessage", edge) for edge in [".upper .strip", ".lower .strip"]), what
             assert phone.run("document.activeElement.id") == "bench", what

@@ -39,8 +39,12 @@ view Page() {
         :workshop => <Workshop/>
       }
     </main>
-    if visit.popup == :help { <Help verdict={visit.popup_verdict} on.close={visit.close_popup()}/> }
-    if visit.popup == :sound { <SoundSettings verdict={visit.popup_verdict} on.close={visit.close_popup()}/> }
+    if visit.popup == :help {
+      <Help verdict={visit.popup_verdict} on.close={visit.close_popup()}/>
+    }
+    if visit.popup == :sound {
+      <SoundSettings verdict={visit.popup_verdict} on.close={visit.close_popup()}/>
+    }
     <dialog.ConfirmDialog/>
   </div>
 }

@@ -25,7 +25,7 @@ pub data Pin { side: Side, room: F64 }
 
 pub var pin: Pin? = none
 
-// The message's place keeps this height, so that nothing moves when the message is pinned.
+// The message's place keeps at least this height, so that nothing moves when the message is pinned.
 pub var place_height: F64? = none
 
 // The button or edge that was used last. The bench's keys use both of its edges.
@@ -50,11 +50,12 @@ action place_message() {
   // Near either end of the page, scrolling may not make up for a message of another height.
   room_in_place = if scroll_back(used, was) { height } else { last_height else height }
   @place_height = room_in_place
+  if height > room_in_place { @pin = pin_clear_of(was) }
   await next_draw()
   scroll_back(used, was)
   @scrolled = window.scroll_y
   box = message.get_bounding_client_rect()
-  if box.top < 0.0 or box.bottom > screen_height() or height > room_in_place {
+  if box.top < 0.0 or box.bottom > screen_height() or @pin is not none {
     @pin = pin_clear_of(band_on_screen(@in_use))
   }
 }

@@ -44,7 +44,7 @@
 }
 
 @media (max-width: 36rem) {
-  .upper .slab, .lower .slab, .search { padding-inline: 0.75rem; }
+  .upper .slab, .lower .slab, .search { padding-inline: calc(0.75 * var(--gutter)); }
   .buttons { flex: 1 1 100%; }
   .search .buttons { display: contents; }
   .buttons :global(button), .actions :global(button) { flex: 1 1 auto; padding-inline: 0.5rem; }

@@ -4,6 +4,6 @@
 .invitation { color: var(--open); font-weight: 600; }
 
 .go { display: flex; flex-wrap: wrap; align-items: end; gap: 0.6rem; }
-.go label { width: 12rem; }
+.go label { width: min(12rem, 100%); }
 .go button, .go input { min-height: 2.6rem; }
-.go .primary { padding-inline: 1.75rem; }
+.go .primary { padding-inline: calc(1.75 * var(--gutter)); }

@@ -3,7 +3,7 @@
 .pitch h2 { margin: 0; font: 600 clamp(1.9rem, 4vw, 2.9rem) / 1.08 var(--font-heading); outline: none; }
 .pitch em { display: block; color: var(--open); }
 .pitch > p { max-width: 38rem; margin: 0; color: var(--soft-ink); font-size: 1.05rem; }
-.pitch > .broken-link { padding: 0.7rem 1rem; border: 2px solid var(--collision); border-radius: var(--radius); color: var(--ink); background: var(--panel); font-weight: 600; outline: none; }
+.pitch > .broken-link { padding: 0.7rem var(--gutter); border: 2px solid var(--collision); border-radius: var(--radius); color: var(--ink); background: var(--panel); font-weight: 600; outline: none; }
 .sample { --board-height: 24rem; rotate: 1.5deg; }
 
 @media (max-width: 52rem) {

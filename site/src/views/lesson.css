@@ -1,4 +1,4 @@
-.lesson { display: grid; grid-template-columns: repeat(auto-fit, minmax(14rem, 1fr)); gap: 1rem; margin: 0; padding: 0; list-style: none; }
+.lesson { display: grid; grid-template-columns: repeat(auto-fit, minmax(min(14rem, 100%), 1fr)); gap: 1rem; margin: 0; padding: 0; list-style: none; }
 li { grid-template-rows: auto auto 1fr auto; gap: 0.4rem; margin: 0; }
 h3 { margin: 0.3rem 0 0; font-size: 1rem; }
 p { margin: 0; color: var(--soft-ink); font-size: 0.9rem; }

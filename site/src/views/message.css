@@ -3,7 +3,7 @@
   align-items: center;
   min-height: 4.25rem;
   margin: 0;
-  padding: 0.5rem 1rem;
+  padding: 0.5rem var(--gutter);
   border-left: 3px solid var(--open);
   border-radius: 0 0.6rem 0.6rem 0;
   background: rgb(255 255 255 / 0.05);

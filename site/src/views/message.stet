@@ -6,7 +6,7 @@ pub view MessageLine() {
   <div
     id="message-place"
     class="message-place"
-    style.height={if sight.place_height is some(height) { "{height}px" }}
+    style.min-height={if sight.place_height is some(height) { "{height}px" }}
     on.mount={
       Sight.follow_player()
       Sight.keep_message()

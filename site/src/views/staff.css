@@ -1,5 +1,5 @@
 .staff { display: grid; grid-template-columns: repeat(auto-fit, minmax(max(4.25rem, 20%), 1fr)); gap: 0.3rem 0; }
-.whole { grid-template-columns: repeat(auto-fit, minmax(25%, 1fr)); row-gap: 0.6rem; }
+.whole { grid-template-columns: repeat(auto-fit, minmax(max(5rem, 25%), 1fr)); row-gap: 0.6rem; }
 small { display: block; color: var(--soft-ink); text-align: center; }
 .staff svg { display: block; width: 100%; overflow: visible; }
 .lines { fill: none; stroke: var(--line); stroke-width: 1.2; }

@@ -21,6 +21,7 @@
   font-size: 0.85rem;
   font-weight: 600;
   line-height: 1;
+  white-space: nowrap;
   color: var(--thread);
   background: var(--night);
   transition: scale 250ms, background 250ms, box-shadow 250ms, color 250ms;
@@ -50,3 +51,9 @@
 .smooth { stroke: var(--ink); }
 .gap { stroke: var(--gap); }
 .collision { stroke: var(--collision); }
+
+/* With large text on a phone, the numbers only fit in two rows. */
+@media (max-width: 17rem) {
+  .stud { width: min(1.3rem, 14%); margin-top: -0.55rem; }
+  .stud:nth-of-type(even) { margin-top: 0.55rem; }
+}

@@ -1,1 +1,1 @@
-.verdict { margin: 0; padding: 0.7rem 1rem; border: 2px solid var(--open); border-radius: var(--radius); color: var(--ink); background: var(--night); outline: none; }
+.verdict { margin: 0; padding: 0.7rem var(--gutter); border: 2px solid var(--open); border-radius: var(--radius); color: var(--ink); background: var(--night); outline: none; }
