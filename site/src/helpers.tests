@@ -72,6 +72,9 @@ pub fn heard() -> List<Int> {
   last_score().filter_map(beat => beat.notes.first().map(note => note.pitch))
 }
 
+// What the page's voice is saying, or has finished saying without being cut off.
+pub fn last_spoken() -> Text { Speaker.say.calls.last()?.args.words else "" }
+
 pub fn play_to_the_end(tab: BrowserTab) {
   for keys in ["left up t", "down t", "down t"] {
     press_keys(tab, keys)

@@ -1,6 +1,6 @@
 import test_tabs { BrowserTab, css, open_tab, wait }
 import ../helpers {
-  NoSight, QuietSpeaker, any_key, choose_setting, heard, last_score, line_up_a_fit, press_keys,
+  NoSight, QuietSpeaker, any_key, choose_setting, heard, last_score, last_spoken, line_up_a_fit, press_keys,
   said, start_first_puzzle,
 }
 import ../sound/preferences { Narration }
@@ -130,9 +130,6 @@ test "a step under a finger sounds at once, even as it's named" {
   press_keys(tab, each(".", "l 1", "t 1"))
   expect said(tab).contains("Step 1") and heard().size == 1 and silence_ms() == 0
 }
-
-// What the page's voice is saying, or has finished saying without being cut off.
-fn last_spoken() -> Text { Speaker.say.calls.last()?.args.words else "" }
 
 test "a join is still read aloud when the help is opened during its try" {
   tab = start_with(:aloud)

@@ -1,11 +1,15 @@
 // What's asked before one puzzle replaces another, and which puzzle the address names.
 import json
 import test_tabs { BrowserTab, css, open_tab, wait }
-import ../helpers { NoSight, QuietSpeaker, broken_link, press_keys, saved_game, start_first_puzzle }
+import ../helpers {
+  NoSight, QuietSpeaker, broken_link, choose_setting, last_spoken, press_keys, said, saved_game,
+  start_first_puzzle,
+}
 import ../rules/game { Game, join_one }
 import ../rules/grid { Grid }
 import ../rules/maker { linked_puzzle }
 import ../rules/recipe { Difficulty, Recipe, first_recipe }
+import ../sound/preferences { Narration }
 import ../sound/speaker { Speaker }
 import ./keys { commands }
 import ./sight { Sight }
@@ -71,6 +75,33 @@ test "whenever another tab saves its work, that's replaced only after a question
   expect tab.is_visible("It has 2 of its {theirs.grid().size()} pieces in place.")
   tab.click("Start the new one")
   expect saved_game(tab) == Game(linked_puzzle("six-keen-2")) and tab.is_focused(css("#bench"))
+}
+
+fn question_about(placed: Int, size: Int) -> Text {
+  "Give up the puzzle that you're on? It has {placed} of its {size} pieces in place. "
+    + "Press Escape to keep it, or Tab and Enter to start the new one."
+}
+
+test "the page's voice reads the question until it's answered, if it reads messages" {
+  narration = Narration.all[each(0..Narration.all.size)]
+  tab = start_first_puzzle()
+  choose_setting(tab, narration.title)
+  tab.press("s")
+  played = saved_game(tab)
+  follow_link(tab, "nine-keen-42")
+  if narration == :aloud { expect last_spoken() == question_about(1, 4) }
+  tab.press("escape")
+  expect last_spoken() == "" and not is_asking(tab) and saved_game(tab) == played
+  tab.click("Start listening")
+  if narration == :aloud { expect last_spoken() == question_about(1, 4) }
+  press_keys(tab, "tab enter")
+  expect tab.is_visible("Keen no. 42, 9 pieces")
+    and said(tab).starts_with("Open edge: Right of Jay.")
+  if narration == :aloud {
+    expect last_spoken() == said(tab)
+  } else {
+    expect Speaker.say.calls.is_empty()
+  }
 }
 
 test "work that couldn't be saved is asked about too" {
