@@ -1,7 +1,7 @@
 import test_tabs { BrowserTab, css, open_tab, wait }
 import ../helpers {
-  NoSight, QuietSpeaker, any_key, choose_setting, heard, last_score, last_spoken, line_up_a_fit, press_keys,
-  said, start_first_puzzle,
+  NoSight, QuietSpeaker, any_key, choose_setting, heard, last_score, last_spoken, line_up_a_fit,
+  press_keys, said, start_first_puzzle,
 }
 import ../sound/preferences { Narration }
 import ../sound/speaker { Speaker }

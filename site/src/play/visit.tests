@@ -104,6 +104,39 @@ test "the page's voice reads the question until it's answered, if it reads messa
   }
 }
 
+type Act = start | keep | give_up | escape | join_in_other_tab
+type Acts = List<Act> where it.size <= 8
+
+test "whatever is asked, the voice reads just what the dialog shows, and only while that's open" (
+  acts: Acts,
+) {
+  tab = start_first_puzzle()
+  choose_setting(tab, Narration.aloud.title)
+  tab.press("s")
+  follow_link(tab, "nine-keen-42")
+  for act in [Act.start] + acts {
+    match act {
+      :start => if not is_asking(tab) { tab.click("Start listening") }
+      :keep => if is_asking(tab) { tab.click("Keep it") }
+      :give_up => if is_asking(tab) { tab.click("Start the new one") }
+      :escape => tab.press("escape")
+      :join_in_other_tab => {
+        var theirs = saved_game(tab)
+        if theirs.loose.size > 1 { join_one(edit theirs) }
+        tab.store(:local, "game", json.encode(theirs))
+      }
+    }
+
+    if tab.count(css("#bench")) > 0 {
+      expect last_spoken() == said(tab)
+      return
+    }
+
+    shown = tab.texts(css("dialog h2, dialog p")).join(" ")
+    expect if shown.is_empty() { last_spoken() == "" } else { last_spoken().starts_with(shown) }
+  }
+}
+
 test "work that couldn't be saved is asked about too" {
   tab = start_first_puzzle()
   tab.set_storage_full(true)
