@@ -43,6 +43,8 @@ can be set to wait for it, or the page can read its messages aloud itself. Eithe
 comes with a message waits for it, by 40 ms a character for a screen reader and 75 for the page's
 voice. That includes a join's phrase and the finished tune. Escape or another move drops music that's
 waiting, even a move in another tab. A single step under a finger always sounds at once.
+The page's voice also reads the question about giving up a puzzle, and the keys that answer it, and
+stops once you answer.
 
 A new message is in sight however far you've scrolled, on screens from 320 by 568 up. If all of it
 can't be seen in its place under the bench, it's pinned to the top or the bottom of the screen,
@@ -197,7 +199,8 @@ Only tested:
   keeps the page's voice from starting a try's verdict. After any of those buttons, the whole verdict
   is on the screen or dialog that's in front, where it has the focus or is the message.
 - An unfinished puzzle that's been played is replaced only after a question about that very game,
-  even if another tab has saved it in the meantime.
+  even if another tab has saved it in the meantime. The page's voice reads that question until it's
+  answered.
 - Unless the lamp is lit, the page doesn't draw or read out an unjoined shape. Two puzzles that differ
   in their shapes are played side by side, and have to look and read alike. The first screen's
   picture is of no puzzle that can be played.

@@ -30,6 +30,9 @@ claim never uses player.play except [
   sound_settings.play_sample,
 ]
 
+// No question gets round the page's voice.
+claim never uses dialog.confirm except [visit.ask_to_give_up]
+
 view Page() {
   <div class="page dark" on.keydown={keys.press(event)}>
     <Masthead/>

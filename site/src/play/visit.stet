@@ -4,6 +4,7 @@ import router
 import widgets/dialog
 import ../rules/game { Game }
 import ../rules/recipe { Recipe }
+import ../sound/player
 import ./focus
 import ./session
 
@@ -76,17 +77,25 @@ pub action start(recipe: Recipe) {
   var given_up: Game? = none
   while not session.start(recipe, given_up) {
     game = session.game
-    is_sure = await dialog.confirm(
-      "Give up the puzzle that you're on?",
-      detail: "It has {game.placed().size} of its {game.grid().size()} pieces in place.",
-      accept: "Start the new one",
-      decline: "Keep it",
-    )
-    if not is_sure { return }
+    if not await ask_to_give_up(game) { return }
     given_up = game
   }
 
   carry_on()
+}
+
+fn ask_to_give_up(game: Game) -> Bool {
+  question = "Give up the puzzle that you're on?"
+  detail = "It has {game.placed().size} of its {game.grid().size()} pieces in place."
+
+  // The voice doesn't read buttons, so it says how to reach them.
+  player.speak(
+    "{question} {detail} Press Escape to keep it, or Tab and Enter to start the new one."
+  )
+  is_sure =
+    await dialog.confirm(question, detail: detail, accept: "Start the new one", decline: "Keep it")
+  player.speak("")
+  is_sure
 }
 
 pub action share() {
