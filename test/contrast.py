@@ -1,0 +1,43 @@
+#!/usr/bin/env python3
+"""Takes pictures of the built page in Chromium's high-contrast themes, and measures what shows."""
+import chromium
+from device import Device
+
+
+class Camera(Device):
+    scripts = [*Device.scripts, "contrast.js"]
+
+    def set_theme(self, theme):
+        features = {"forced-colors": "active", "prefers-color-scheme": theme, "prefers-reduced-motion": "reduce"}
+        self.call("Emulation.setEmulatedMedia", features=[{"name": name, "value": features[name]} for name in features])
+
+    def picture(self):
+        self.run("document.getAnimations().forEach((animation) => animation.finish()); settle()")
+        return self.call("Page.captureScreenshot", optimizeForSpeed=True)["data"]
+
+    def contrasts(self, selector):
+        """How well each of these shapes stands out from what's behind it."""
+        shown = self.picture()
+        self.ask("setVisibility", selector, "hidden")
+        hidden = self.picture()
+        self.ask("setVisibility", selector, "")
+        return self.ask("differences", shown, hidden, selector)
+
+
+def check_the_lamp_and_the_shadows(tab, theme):
+    tab.start("nine-keen-42")
+    lamp_out = tab.picture()
+    tab.press("l")
+    faint = tab.ask("faintTexts", tab.picture(), "[aria-label=Lamp], [aria-label=Lamp] *")
+    assert not faint, f"{theme}: {faint} can hardly be read"
+    assert tab.ask("differences", tab.picture(), lamp_out, "[aria-label=Lamp]")[0] >= 3, f"{theme}: the lamp looks out"
+    for selector, count in [(".place", 8), (".tile .unseen", 8), (".portrait .unseen", 1)]:
+        contrasts = tab.contrasts(selector)
+        assert len(contrasts) == count and min(contrasts) >= 3, f"{theme}: {selector} has contrasts of {contrasts}"
+
+
+with chromium.open_tab(Camera) as opened:
+    opened.set_screen(1280, 1200, scale=2)
+    for name in ["light", "dark"]:
+        opened.set_theme(name)
+        check_the_lamp_and_the_shadows(opened, name)
