@@ -1,7 +1,10 @@
 #!/usr/bin/env python3
 """Takes pictures of the built page in Chromium's high-contrast themes, and measures what shows."""
 import chromium
-from device import Device
+from device import Device, screens
+
+# The drawings that have no ground of their own, and so are seen against the theme's.
+SHAPES = ".place, .unseen, .lines, .note, button svg"
 
 
 class Camera(Device):
@@ -10,6 +13,12 @@ class Camera(Device):
     def set_theme(self, theme):
         features = {"forced-colors": "active", "prefers-color-scheme": theme, "prefers-reduced-motion": "reduce"}
         self.call("Emulation.setEmulatedMedia", features=[{"name": name, "value": features[name]} for name in features])
+
+    def hover_over_everything(self, is_hovering):
+        root = self.call("DOM.getDocument")["root"]["nodeId"]
+        self.call("CSS.enable")
+        for node in self.call("DOM.querySelectorAll", nodeId=root, selector="button, label")["nodeIds"]:
+            self.call("CSS.forcePseudoState", nodeId=node, forcedPseudoClasses=["hover"] if is_hovering else [])
 
     def picture(self):
         self.run("document.getAnimations().forEach((animation) => animation.finish()); settle()")
@@ -36,8 +45,21 @@ def check_the_lamp_and_the_shadows(tab, theme):
         assert len(contrasts) == count and min(contrasts) >= 3, f"{theme}: {selector} has contrasts of {contrasts}"
 
 
+def check_every_screen(tab, theme):
+    for screen in screens(tab):
+        has_dialog = tab.run("named('dialog') !== null")
+        for is_hovering in [True, False]:
+            tab.hover_over_everything(is_hovering)
+            faint = tab.ask("faintTexts", tab.picture(), "dialog *" if has_dialog else "body *")
+            assert not faint, f"{theme}, {screen}: {faint} can hardly be read"
+        if not has_dialog:
+            contrasts = tab.contrasts(SHAPES)
+            assert min(contrasts) >= 3, f"{theme}, {screen}: the drawings have contrasts of {contrasts}"
+
+
 with chromium.open_tab(Camera) as opened:
-    opened.set_screen(1280, 1200, scale=2)
+    opened.set_screen(1280, 1500, scale=2)
     for name in ["light", "dark"]:
         opened.set_theme(name)
+        check_every_screen(opened, name)
         check_the_lamp_and_the_shadows(opened, name)

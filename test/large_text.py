@@ -3,45 +3,11 @@
 import random
 
 import chromium
-from device import Device
+from device import Device, screens
 
 
 class Reader(Device):
     scripts = [*Device.scripts, "large_text.js"]
-
-
-def screens(tab):
-    """Goes from one thing that the page can show to the next, and yields each one's name."""
-    # A browser has nowhere to break this address.
-    tab.origin = tab.origin.replace("127.0.0.1", "ajigsawforlisteningwithaverylongname.localhost")
-    tab.visit("nothing", showing="form")
-    yield "a broken link"
-    tab.visit("sixteen-virtuoso-999", showing="form")
-    yield "the first screen"
-    tab.click("Start listening")
-    yield "the bench"
-    tab.press("l")
-    yield "the bench with the lamp lit"
-    tab.click("#piece-nightingale")
-    tab.press("k t Escape s x w")
-    yield "a piece that's nearby"
-    tab.run("isClipboardRefused = true")
-    tab.click("Share")
-    yield "Share's link"
-    for button in ["Help", "Sound and speech"]:
-        tab.press("t")
-        tab.click(button)
-        yield button
-        tab.press("Escape")
-    tab.press("t")
-    tab.click("New puzzle")
-    yield "the first screen with a verdict"
-    tab.click("Start listening")
-    yield "the question about giving up"
-    tab.click("Keep it")
-    tab.click("Back to my puzzle")
-    tab.finish()
-    yield "the closing screen"
 
 
 def expect_a_fit(tab, screen, width, font):
