@@ -58,6 +58,9 @@ with the whole verdict. That has the focus, so a screen reader reads it, and it'
 Nothing scrolls sideways, at widths from 320 and with the browser's font at up to 32 pixels. Text keeps
 its size, so margins give way, labels and links wrap, and an edge's numbers may take two rows.
 
+In a high-contrast theme, light or dark, all text has a contrast of at least 4.5 to 1. The empty places,
+the birds' shadows and the tune take the theme's colors, and the lit Lamp button has them reversed.
+
 The focus follows a piece between the box and nearby. If a move removes what had the focus, or nothing
 had it, it goes to the bench, or to the closing heading once the puzzle is complete. Otherwise it
 stays where it is, even at the last join.
@@ -193,6 +196,8 @@ Only tested:
   fonts up to 32 pixels, and test/large_text.py checks that no text is shrunk, cut off or overlapped.
 - A new message is in sight, and neither moves nor hides what was tapped. test/messages.py taps buttons
   and edges at random in Chromium, on screens of many sizes.
+- Text, the empty places, the shadows and the tune show in high contrast. test/contrast.py measures
+  pictures of every screen in Chromium's light and dark themes.
 - Other keyboards play as a US one does. test/layouts.py presses Russian, French and Dvorak keys in
   Chromium, and every key of layouts that are drawn at random.
 - Escape or another move drops music that's waiting. No key, and no button at the top of the page,

@@ -72,3 +72,15 @@ dialog { border: 1px solid var(--line); color: var(--ink); background: var(--pan
   dialog { width: calc(100vw - var(--gutter)); max-width: none; padding-inline: var(--gutter); }
   .confirm-buttons { flex-wrap: wrap; }
 }
+
+/* A high-contrast theme doesn't recolor a drawing, or a button that's pressed. */
+@media (forced-colors: active) {
+  button[aria-pressed="true"]:not(.primary, .plain) { forced-color-adjust: none; border-color: ButtonText; color: ButtonFace; background: ButtonText; }
+  button[aria-pressed="true"]:not(.primary, .plain):hover { background: ButtonText; }
+  button .key kbd kbd { background: none; }
+  button:focus-visible { outline-color: Highlight; }
+
+  .unseen { filter: none; opacity: 1; }
+  .unseen :is(path, circle) { fill: currentColor; }
+  .unseen [stroke] { stroke: currentColor; }
+}

@@ -43,6 +43,9 @@ def check_the_lamp_and_the_shadows(tab, theme):
     for selector, count in [(".place", 8), (".tile .unseen", 8), (".portrait .unseen", 1)]:
         contrasts = tab.contrasts(selector)
         assert len(contrasts) == count and min(contrasts) >= 3, f"{theme}: {selector} has contrasts of {contrasts}"
+    ring = "named({0!r}).focus(), getComputedStyle(named({0!r})).outlineColor"
+    rings = {tab.run(ring.format(button)) for button in ["Hint", "Lamp", ".tile[aria-current]"]}
+    assert len(rings) == 1, f"{theme}: a focus ring isn't in the theme's color"
 
 
 def check_every_screen(tab, theme):

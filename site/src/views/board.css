@@ -20,3 +20,7 @@
 .stitches { stroke: var(--night); stroke-width: 3.5; stroke-dasharray: 0 13.99; }
 .lit .ribbon { opacity: 0.45; }
 .lit .stitches { display: none; }
+
+@media (forced-colors: active) {
+  .place { fill: none; stroke: CanvasText; }
+}

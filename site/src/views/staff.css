@@ -6,3 +6,9 @@ small { display: block; color: var(--soft-ink); text-align: center; }
 
 .note { fill: var(--held); transition: fill 400ms, r 400ms; }
 .note.sounding { fill: var(--open); r: 6px; transition-duration: 30ms; }
+
+@media (forced-colors: active) {
+  .lines { stroke: CanvasText; }
+  .note { fill: CanvasText; }
+  .note.sounding { fill: Highlight; }
+}
