@@ -43,27 +43,30 @@ can be set to wait for it, or the page can read its messages aloud itself. Eithe
 comes with a message waits for it, by 40 ms a character for a screen reader and 75 for the page's
 voice. That includes a join's phrase and the finished tune. Escape or another move drops music that's
 waiting, even a move in another tab. A single step under a finger always sounds at once.
-The page's voice also reads the question about giving up a puzzle, and the keys that answer it, and
-stops once you answer.
 
-A new message is in sight however far you've scrolled, on screens from 320 by 568 up. If all of it
-can't be seen in its place under the bench, it's pinned to the top or the bottom of the screen,
-whichever leaves more room beside the button or edge that you're using. That stays where it is, and so
-does the focus. A message that's too long for the room shows its beginning, and scrolls. It goes back
-to its place when you next scroll the page, tap the message, or Tab to a button that's under it.
-
-If "New puzzle", Help or "Sound and speech" cuts a try short, the screen or dialog that opens begins
-with the whole verdict. That has the focus, so a screen reader reads it, and it's gone once you've left.
-
-Nothing scrolls sideways, at widths from 320 and with the browser's font at up to 32 pixels. Text keeps
-its size, so margins give way, labels and links wrap, and an edge's numbers may take two rows.
-
-In a high-contrast theme, light or dark, all text has a contrast of at least 4.5 to 1. The empty places,
-the birds' shadows and the tune take the theme's colors, and the lit Lamp button has them reversed.
+The page's voice also reads the question about giving up a puzzle, with the keys that answer it, and
+stops once you answer. But it isn't a screen reader. It doesn't read buttons or the first screen, nor
+the greeting after a reload, when W says where you are.
 
 The focus follows a piece between the box and nearby. If a move removes what had the focus, or nothing
 had it, it goes to the bench, or to the closing heading once the puzzle is complete. Otherwise it
 stays where it is, even at the last join.
+
+### Seeing what the page says
+
+- A new message is in sight however far you've scrolled, on screens from 320 by 568 up. If all of it
+  can't be seen in its place under the bench, it's pinned to the top or the bottom of the screen,
+  whichever leaves more room beside the button or edge that you're using. It doesn't move that, or the
+  focus. A message that's too long for the room shows its beginning, and scrolls. It goes back to its
+  place when you next scroll the page, tap the message, or Tab to a button that's under it.
+- If "New puzzle", Help or "Sound and speech" cuts a try short, the screen or dialog that opens begins
+  with the whole verdict. That has the focus, so a screen reader reads it, and it's gone once you've
+  left.
+- Nothing scrolls sideways, at widths from 320 and with the browser's font at up to 32 pixels. Text
+  keeps its size, so margins give way, labels and links wrap, and an edge's numbers may take two rows.
+- In a high-contrast theme, light or dark, all text has a contrast of at least 4.5 to 1. The empty
+  places, the birds' shadows and the tune take the theme's colors, and the lit Lamp button has them
+  reversed.
 
 ### Searching the box
 
@@ -97,8 +100,8 @@ turned, what's nearby, the open edge and the marks. Each further U goes back one
 - It passes over whatever changed nothing, such as listening. It isn't a move itself, and there's no
   redo. What it leaves is saved, but the moves aren't, so a reload or a fresh start forgets them.
 - It never changes the score or the board. It passes over a miss and the lamp, which leave those five
-  things alone. It takes back what a hint did to the bench, but the hint still counts. A join is for
-  good, so U goes back no further than the last one.
+  things alone, and over a hint that moved nothing. It takes back what any other hint did to the bench,
+  but the hint still counts. A join is for good, so U goes back no further than the last one.
 - It takes back only this tab's moves, and none from before another tab last changed the game.
 - When there's nothing that it can take back, it changes nothing, plays nothing, and says "Nothing to
   take back." It says that on the closing screen too.
@@ -216,8 +219,8 @@ Only tested:
   and clipping. Under both speech settings, it hears that waiting music starts on time and that
   dropped music stays silent, and reads what the browser's voice is given to say.
 
-Not tried: a real screen reader, a real speech voice, a human ear, a real keyboard with another
-layout, or any browser but Chromium. So the wait for a screen reader is only an estimate.
+Not tried: a real screen reader, a real speech voice, a human ear, a real phone, a real keyboard with
+another layout, or any browser but Chromium. So the wait for a screen reader is only an estimate.
 
 ## What was decided where the brief is silent
 
@@ -233,6 +236,8 @@ layout, or any browser but Chromium. So the wait for a screen reader is only an 
   the key has no words of its own, as F, J, B and A haven't, the verdict is the message that its
   melody waits for. Otherwise it's shortened to "No fit." Help and the other buttons at the top always
   work, and drop a join's music but not its words.
+- Each step of a drag along an edge counts as a key, so a drag can cut a verdict short.
+- The greeting is a message like any other, so on a phone it begins pinned over the bench's foot.
 - The wanted edge has no strip on the bench, so it lights the open edge's steps as it plays.
 - With no candidates left, Shift+S and X say what S does. The search's buttons are never disabled.
 - U during a try is like any other key. It can't call the try off, and after a fit it does nothing else.
@@ -246,6 +251,8 @@ layout, or any browser but Chromium. So the wait for a screen reader is only an 
 - One puzzle is saved in the browser, and every tab shows that one. A move in one tab stops the music
   in the others, and drops a try that's under way there, but leaves their voice alone. While a puzzle
   is showing, the page's address is its link.
+- A save that can't be read is set aside without a word. A tab that's on an older version of the page
+  isn't catered for.
 - If the address has `puzzle=` and its value names no puzzle, even an empty value, the first screen
   says so, in a sentence that has the focus and is gone once the player has left. The page doesn't
   guess what was meant, though a number may have zeros in front. Opening a link never changes the save.
@@ -256,5 +263,6 @@ In site/src, rules/ has the edges, the maker, the game, the search and U's histo
 scores and the synthesizer. play/ turns keys into moves and answers them, and views/ draws the page.
 
 It uses Stet's look, icons, dialogs and shortcuts. It leaves out toasts, since every message goes to
-one line that stays until the next, keeps clear of what's in use and is read out once, and widgets/list_keys, since the arrows change the
-saved game, where the rules' claims cover them, and don't move the focus.
+one line that stays until the next, keeps clear of what's in use and is read out once. It also leaves
+out widgets/list_keys, since the arrows change the saved game, where the rules' claims cover them, and
+don't move the focus.
