@@ -189,7 +189,7 @@ test "a dialog that's opened during a try begins with its verdict, and the next 
 
 test "whichever button at the top cuts a try short, the whole verdict is shown and given to a screen reader" {
   set_time_limit(120s)
-  keys = each("t", "s s t", "s s t escape t escape up up t")
+  keys = each("t", "s s t", "right up up up t escape t escape up up t")
 
   // A friend hears the same try out.
   friend = open_tab("/?puzzle=four-gentle-1", browser: "friend")
