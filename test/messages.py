@@ -147,6 +147,20 @@ def check_putting_it_back(phone):
     assert all(phone.ask("linesInSight")), "a verdict that came during a scroll is out of sight"
 
 
+def check_a_long_message(phone):
+    phone.set_screen(320, 568, font=32)
+    phone.start("sixteen-virtuoso-999")
+    phone.ask("scrollToShow", "Describe the board", 0.6)
+    phone.tap_on("Describe the board")
+    for kind, y in [("touchStart", 200), ("touchMove", 150), ("touchMove", 100), ("touchMove", 100)]:
+        phone.call("Input.dispatchTouchEvent", type=kind, touchPoints=[{"x": 160, "y": y}])
+        phone.ask("settle")
+    assert phone.run("named('[data-pinned]').scrollTop") > 0, "a finger can't scroll the message"
+    phone.call("Input.dispatchTouchEvent", type="touchCancel", touchPoints=[])
+    phone.click("Describe the board")
+    assert phone.ask("linesInSight")[0], "the next message doesn't start at its beginning"
+
+
 def check_a_verdict_scrolls_nothing(phone):
     """With less motion, the edges are back in their places by the time that the verdict is drawn."""
     phone.call("Emulation.setEmulatedMedia", features=[{"name": "prefers-reduced-motion", "value": "reduce"}])
@@ -163,4 +177,5 @@ with chromium.open_tab(Phone) as opened:
     check_share_and_the_board(opened)
     check_a_try_and_a_hint(opened)
     check_putting_it_back(opened)
+    check_a_long_message(opened)
     check_a_verdict_scrolls_nothing(opened)

@@ -57,6 +57,10 @@ action place_message() {
   box = message.get_bounding_client_rect()
   if box.top < 0.0 or box.bottom > screen_height() or @pin is not none {
     @pin = pin_clear_of(band_on_screen(@in_use))
+
+    // The browser remembers how far the last pinned message was scrolled.
+    await next_draw()
+    message.scroll_top = 0
   }
 }
 
