@@ -49,6 +49,5 @@ function showsTheLastLine() {
 
 // Waits for a try's verdict, and for the edges to slide apart again.
 async function endOfTry() {
-  while (named(".pressed") || named(".lower")?.getAnimations().length) await frame();
-  await settle();
+  while (named(".pressed") || named(".lower")?.getAnimations().length) await settle();
 }

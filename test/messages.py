@@ -74,8 +74,7 @@ def tap_at_random(phone, draw, height, what):
     assert not phone.ask("isUnderMessage", PICKED), f"{what}: it's under the last message"
 
     was = phone.tap_on(PICKED)
-    if phone.run("named('.pressed') !== null"):
-        phone.ask("endOfTry")
+    phone.ask("endOfTry")
     if not phone.ask("hasNewMessage"):
         return
 
@@ -141,9 +140,10 @@ def check_putting_it_back(phone):
         assert not phone.run("named('button:focus') && isUnderMessage('button:focus')"), "Tab led under the message"
 
     phone.ask("scrollToShow", "h1", 1)
-    phone.press("t")
+    phone.run("addEventListener('scroll', () => named('Try together').click(), { once: true })")
     phone.call("Input.synthesizeScrollGesture", x=20, y=110, yDistance=-100, speed=40)
     phone.ask("endOfTry")
+    assert phone.message().startswith("No fit")
     assert all(phone.ask("linesInSight")), "a verdict that came during a scroll is out of sight"
 
 
