@@ -197,7 +197,7 @@ Only tested:
   second tab playing too.
 - The bench and its message fit in 1280 by 800. Every screen and dialog fits at widths from 320 and
   fonts up to 32 pixels, and test/large_text.py checks that no text is shrunk, cut off or overlapped.
-- A new message is in sight, and neither moves nor hides what was tapped. test/messages.py taps buttons
+- A new message is in sight, and neither moves nor hides what was tapped. test/taps.py taps buttons
   and edges at random in Chromium, on screens of many sizes.
 - Text, the empty places, the shadows and the tune show in high contrast. test/contrast.py measures
   pictures of every screen in Chromium's light and dark themes.

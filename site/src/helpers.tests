@@ -21,7 +21,7 @@ pub QuietSpeaker is Speaker {
   fn say(self, _words: Str) {}
 }
 
-// The simulated browser has no layout. test/messages.py looks at where the messages are.
+// The simulated browser has no layout. test/taps.py looks at where the messages are.
 pub data NoSight {}
 
 pub NoSight is Sight {

@@ -1,4 +1,4 @@
-// Loaded ahead of the built page by messages.py.
+// Loaded ahead of the built page by phone.py.
 
 // Scrolls as far as it can toward putting a target at the top of the screen (0), or the bottom (1).
 async function scrollToShow(target, share) {
