@@ -28,7 +28,7 @@ on the board. There are buttons for a mouse or a finger too, and either can be d
 | T | Try the two edges together |
 | U | Take back your last move |
 | K, N | Keep a piece nearby, or pick up the next nearby one |
-| E | Go to another open edge |
+| E, Shift+E | Go to the next open edge, or the previous one |
 | H, L | Take a hint, or light the lamp, which shows the shapes and reads out their heights |
 | W, D, M | Say where you are, describe the board, or play the tune so far |
 | Escape, ? | Stop the sound, or show the help |
@@ -59,6 +59,8 @@ stays where it is, even at the last join.
   whichever leaves more room beside the button or edge that you're using. It doesn't move that, or the
   focus. A message that's too long for the room shows its beginning, and scrolls. It goes back to its
   place when you next scroll the page, tap the message, or Tab to a button that's under it.
+- That has two limits. A button can shift when the bench or the box changes height and the page can't
+  scroll to make up for it, and pinning takes no account of pinch zoom.
 - If "New puzzle", Help or "Sound and speech" cuts a try short, the screen or dialog that opens begins
   with the whole verdict. That has the focus, so a screen reader reads it, and it's gone once you've
   left.

@@ -24,6 +24,7 @@ test "each key is the one that README.md gives" {
     ("k", :move(:keep_or_put_back)),
     ("n", :move(:next_nearby)),
     ("e", :move(:next_open_edge(:forward))),
+    ("shift+e", :move(:next_open_edge(:back))),
     ("h", :move(:hint)),
     ("l", :move(:switch_lamp)),
     ("w", :move(:ask_where)),
