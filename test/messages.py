@@ -3,6 +3,8 @@
 import chromium
 from phone import Phone
 
+COPIED = "The link is copied. A friend who opens it gets the very same pieces."
+
 
 def expect_answer(phone, button, words):
     was = phone.tap_on(button)
@@ -17,7 +19,7 @@ def check_share_and_the_board(phone):
     phone.set_screen(390, 664)
     phone.start()
     phone.ask("scrollToShow", "h1", 1)
-    expect_answer(phone, "Share", "The link is copied. A friend who opens it gets the very same pieces.")
+    expect_answer(phone, "Share", COPIED)
     phone.run("isClipboardRefused = true")
     expect_answer(phone, "Share", f"Send a friend this link, for the very same pieces: {phone.origin}/?puzzle=four-gentle-1")
     phone.ask("scrollToShow", "Describe the board", 1)
@@ -34,20 +36,22 @@ def check_a_try_and_a_hint(phone):
     expect_answer(phone, "Hint", "Magpie belongs here. Turn it until it answers.")
 
 
-def check_putting_it_back(phone):
-    def is_pinned():
-        return phone.run("named('[data-pinned]') !== null")
+def pinned_to(phone):
+    """The side of the screen that the message is pinned to, or None if it's in its place."""
+    return phone.run("named('#message').dataset.pinned")
 
+
+def check_putting_it_back(phone):
     phone.set_screen(390, 664)
     phone.start()
     phone.ask("scrollToShow", "h1", 1)
     phone.tap_on("Share")
     phone.run("getSelection().selectAllChildren(named('#message'))")
     phone.click("#message")
-    assert is_pinned(), "the link went away as it was selected"
+    assert pinned_to(phone), "the link went away as it was selected"
     phone.run("getSelection().empty()")
     phone.tap_on("#message")
-    assert not is_pinned(), "a tap didn't put the message back"
+    assert not pinned_to(phone), "a tap didn't put the message back"
 
     phone.tap_on("Share")
     for _ in range(16):
@@ -60,6 +64,31 @@ def check_putting_it_back(phone):
     phone.ask("endOfTry")
     assert phone.message().startswith("No fit")
     assert all(phone.ask("linesInSight")), "a verdict that came during a scroll is out of sight"
+
+
+def check_a_screen_that_changes_size(phone):
+    def share_from_the_top():
+        phone.run("scrollTo(0, 0); settle()")
+        expect_answer(phone, "Share", COPIED)
+        assert pinned_to(phone) == "bottom"
+
+    def is_in_its_place():
+        return not pinned_to(phone) and phone.box("#message")["top"] >= phone.box("#bench")["bottom"]
+
+    phone.set_screen(390, 664)
+    phone.start()
+    share_from_the_top()
+    phone.set_screen(390, 568)
+    phone.ask("settle")
+    assert all(phone.ask("linesInSight")), "a smaller screen hid some of the message"
+    phone.run("scrollBy(0, 20); settle()")
+    assert is_in_its_place(), "a scroll didn't put the message back"
+
+    share_from_the_top()
+    phone.set_screen(1280, 800)
+    phone.ask("settle")
+    assert is_in_its_place(), "the message stayed pinned on a screen with room for it"
+    assert phone.run("document.activeElement === named('Share')"), "Share has lost the focus"
 
 
 def check_a_long_message(phone):
@@ -90,5 +119,6 @@ with chromium.open_tab(Phone) as opened:
     check_share_and_the_board(opened)
     check_a_try_and_a_hint(opened)
     check_putting_it_back(opened)
+    check_a_screen_that_changes_size(opened)
     check_a_long_message(opened)
     check_a_verdict_scrolls_nothing(opened)

@@ -1,7 +1,8 @@
+import json
 import test_tabs { BrowserTab, css, open_tab, wait }
 import ../helpers {
   NoSight, QuietSpeaker, any_key, choose_setting, heard, last_score, last_spoken, line_up_a_fit,
-  press_keys, said, start_first_puzzle,
+  answer_to, press_keys, said, saved_game, start_first_puzzle,
 }
 import ../sound/preferences { Narration }
 import ../sound/speaker { Speaker }
@@ -244,4 +245,71 @@ test "whatever is played, a melody waits just as long as the message that comes 
       expect silence_ms() == speech_ms or silence_ms() == 0
     }
   }
+}
+
+test "Share during a try says the whole verdict first, and only once" {
+  copied = "The link is copied. A friend who opens it gets the very same pieces."
+  tab = start_first_puzzle()
+  press_keys(tab, "s t")
+  tab.click("Share")
+  expect said(tab) == "No fit. Collides at steps 3 and 4. Gaps at steps 1 and 2. {copied}"
+  wait(try_time)
+  expect tab.texts(css(".progress")) == ["1 of 4 pieces · 1 try"]
+  tab.click("Share")
+  expect said(tab) == copied
+}
+
+test "a number key during a miss feels that step of the seam" {
+  tab = start_first_puzzle()
+  expect answer_to(tab, "s t 3") == "No fit. Step 3, collision of 2."
+  expect answer_to(tab, ".") == "Step 4, collision of 6."
+}
+
+test "a number that's past the edge's end cuts a try short too" {
+  expect answer_to(start_first_puzzle(), "s t 9") == "No fit. These edges have 5 steps."
+}
+
+test "0 is no step, so a try goes on to its verdict" {
+  tab = start_first_puzzle()
+  press_keys(tab, "s t")
+  (words, plays) = (said(tab), Speaker.play.calls.size)
+  expect answer_to(tab, "0") == words and Speaker.play.calls.size == plays
+  wait(try_time)
+  expect said(tab) == "No fit. Collides at steps 3 and 4. Gaps at steps 1 and 2."
+}
+
+// Begins a try that would miss. Another tab then picks up Magpie, and this one doesn't hear of it.
+fn lose_a_try_to_another_tab(tab: BrowserTab) {
+  tab.press("t")
+  var moved = saved_game(tab)
+  moved.pick_up_next(:forward)
+  tab.store(:local, "game", json.encode(moved), is_heard: false)
+}
+
+test "a key that finds its try dropped does nothing, unless those edges have missed before" {
+  has_missed_before = each(true, false)
+  tab = start_first_puzzle()
+  if has_missed_before { press_keys(tab, "t escape") }
+  lose_a_try_to_another_tab(tab)
+  tab.press("up")
+  expect said(tab).starts_with("No fit. Magpie, edge 2.") == has_missed_before
+  expect saved_game(tab).held()?.turns == if has_missed_before { 1 } else { 0 }
+}
+
+test "a button at the top that finds its try dropped has no verdict to show" {
+  tab = start_first_puzzle()
+  if each(true, false) { press_keys(tab, "t escape") }
+  lose_a_try_to_another_tab(tab)
+  tab.click("Help")
+  expect tab.is_focused(css("#help-title")) and heard().is_empty()
+}
+
+test "a dialog over the first screen leaves the verdict on that screen, and doesn't repeat it" {
+  tab = start_first_puzzle()
+  press_keys(tab, "s s t")
+  tab.click("New puzzle")
+  tab.click("Help")
+  expect not tab.has_text(css("dialog"), magpie_joined) and tab.is_focused(css("#help-title"))
+  tab.click("Close")
+  expect tab.is_visible(magpie_joined)
 }

@@ -1,6 +1,6 @@
 import test_tabs { BrowserTab, css, wait }
 import ../helpers {
-  NoSight, QuietSpeaker, heard, open_small_puzzle, press_keys, said, start_first_puzzle,
+  NoSight, QuietSpeaker, answer_to, heard, open_small_puzzle, press_keys, said, start_first_puzzle,
 }
 import ../play/sight { Sight }
 import ../sound/speaker { Speaker }
@@ -130,4 +130,12 @@ test "A plays the wanted edge, leaves it under the finger, and changes nothing" 
   expect said(tab) == "Heights 4, 0, 1, −4, −1."
   tab.press("4")
   expect said(tab) == "Step 4, height −4."
+}
+
+test "with the lamp lit, B reads out both edges, and E and Shift+E the one that they go to" {
+  tab = start_first_puzzle()
+  expect answer_to(tab, "l b")
+    == "Open edge: Heights −4, 0, −1, 4, 1. In hand: Heights 0, 0, 0, 0, 0."
+  expect answer_to(tab, "e") == "Below Puffin, row 2, column 1. Heights 3, −1, 4, 3, 3."
+  expect answer_to(tab, "shift+e") == "Right of Puffin, row 1, column 2. Heights −4, 0, −1, 4, 1."
 }

@@ -1,7 +1,7 @@
 import test_tabs { BrowserTab, css, wait }
 import ../helpers {
-  NoSight, QuietSpeaker, last_score, open_small_puzzle, play_to_the_end, press_keys, said,
-  start_first_puzzle,
+  NoSight, QuietSpeaker, answer_to, last_score, open_small_puzzle, play_to_the_end, press_keys,
+  said, start_first_puzzle,
 }
 import ../play/sight { Sight }
 import ../sound/speaker { Speaker }
@@ -76,4 +76,14 @@ test "a finished puzzle's greeting names the key and the button, and both play i
   expect melody().is_empty()
   if each(true, false) { tab.click("Play your tune") } else { tab.press("m") }
   expect melody() == tune and tune.size == 18
+}
+
+test "the closing screen and W count a hint and the lamp, and D names every bird" {
+  tab = start_first_puzzle()
+  press_keys(tab, "l l h up up up t escape t escape up up t escape")
+  expect tab.is_visible(
+    "You joined 4 pieces in 3 tries and 1 hint, with the lamp. Not one try missed."
+  )
+  expect answer_to(tab, "w") == "The puzzle is complete, in 3 tries and 1 hint, with the lamp."
+  expect answer_to(tab, "d").ends_with("Row 1: Puffin, Magpie. Row 2: Oriole, Cardinal.")
 }

@@ -186,3 +186,13 @@ test "an address without `puzzle=` opens the bench, and other parameters don't b
   expect tab.is_visible("This link is for Keen no. 42, 9 pieces.")
   expect not tab.is_visible(broken_link) and tab.is_focused(css(".pitch h2"))
 }
+
+test "a link's number may have zeros in front, and the next puzzle is suggested like it" {
+  invitation = "This link is for Keen no. 42, 9 pieces."
+  tab = open_tab("/?puzzle=nine-keen-0042")
+  expect tab.is_visible(invitation)
+  tab.click("Start listening")
+  expect tab.address() == "/?puzzle=nine-keen-42"
+  tab.click("New puzzle")
+  expect tab.is_checked("9") and tab.is_checked("Keen") and not tab.is_visible(invitation)
+}

@@ -1,6 +1,7 @@
 import test_tabs { BrowserTab, css, wait }
 import ../helpers {
-  NoSight, QuietSpeaker, choose_setting, last_score, open_small_puzzle, press_keys, said,
+  NoSight, QuietSpeaker, choose_setting, heard, last_score, open_small_puzzle, press_keys, said,
+  start_first_puzzle,
 }
 import ../play/sight { Sight }
 import ../sound/speaker { Speaker }
@@ -50,4 +51,14 @@ test "the arrow keys in a dialog don't move the pieces behind it" {
   press_keys(tab, "right up escape")
   expect tab.count(css("dialog")) == 0
   expect tab.texts(css(".lower .name strong")) == ["Dove, edge 1"]
+}
+
+test "a pace plays a sample of itself, and only the page's own voice introduces itself" {
+  tab = start_first_puzzle()
+  tab.click("Sound and speech")
+  tab.click("Brisk")
+  expect heard().size == 5 and last_score().all(beat => beat.wait_ms == 180)
+  tab.click("Read messages aloud in this page's voice")
+  tab.click("Wait for my screen reader before a melody")
+  expect Speaker.say.calls.map(call => call.args.words) == ["Now you can play with your eyes shut."]
 }
