@@ -34,6 +34,9 @@ claim never uses player.play except [
 claim never uses dialog.confirm except [visit.ask_to_give_up]
 
 view Page() {
+  // Over the first screen, a popup has cut no try short.
+  live verdict = if visit.screen == :workshop { visit.verdict } else { none }
+
   <div class="page dark" on.keydown={keys.press(event)}>
     <Masthead/>
     <main>
@@ -43,10 +46,10 @@ view Page() {
       }
     </main>
     if visit.popup == :help {
-      <Help verdict={visit.popup_verdict} on.close={visit.close_popup()}/>
+      <Help verdict={@verdict} on.close={visit.close_popup()}/>
     }
     if visit.popup == :sound {
-      <SoundSettings verdict={visit.popup_verdict} on.close={visit.close_popup()}/>
+      <SoundSettings verdict={@verdict} on.close={visit.close_popup()}/>
     }
     <dialog.ConfirmDialog/>
   </div>

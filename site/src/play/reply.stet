@@ -41,18 +41,6 @@ pub data Reply {
   is_one_step: Bool = false,
 } where not is_one_step or score.size == 1
 
-// `miss` is the verdict of a try that the move cut short, if there was one. A reply without words
-// of its own gives that in full.
-pub fn Reply.after(take self, miss: Str) -> Reply {
-  claim identical(result, Reply { ..old self, words: result.words })
-  claim result.words.ends_with(old @words)
-  claim if miss.starts_with("No fit") { result.words.starts_with("No fit") }
-  claim if miss.is_empty() or (old @words).is_empty() { result.words == miss + old @words }
-
-  if miss.is_empty() { return self }
-  Reply { ..self, words: if @words.is_empty() { miss } else { "No fit. {@words}" } }
-}
-
 // What's played is the reply's whole score. If that's a melody with words before it, it comes after
 // a silence of 40 ms a character for a screen reader, or 75 for the page's voice.
 pub spec fn waits_for_its_words(played: [Beat], reply: Reply, narration: Narration) -> Bool {
@@ -372,36 +360,6 @@ fn tune_so_far(game: Game) -> Reply {
 
   phrases = "Your tune, {game.joins.size} of {game.grid().size() - 1} phrases."
   Reply { words: phrases, score: tune.whole_tune(game) }
-}
-
-// What a try came to. `game` is as the try has left it.
-pub fn verdict(game: Game, pair: Pair) -> Reply {
-  require pair.held.cell < game.puzzle.pieces.size and pair.open.cell < game.puzzle.pieces.size
-  claim never panics
-
-  // A join plays its own phrase, and the last one plays the whole tune. A miss has only words.
-  claim if game.joins.last() == pair {
-    if game.is_complete() {
-      result.score == tune.whole_tune(game)
-    } else {
-      tune.is_phrase_for(result.score, game.puzzle.edge(pair.held))
-    }
-  }
-
-  claim if not game.joins.has(pair) {
-    result.words == words.miss(game, pair) and result.score.is_empty()
-  }
-
-  claim result.words.starts_with(if game.joins.has(pair) { "Joined!" } else { "No fit" })
-  claim not result.is_one_step
-
-  if not game.joins.has(pair) {
-    return Reply { words: words.miss(game, pair), lane: :together }
-  }
-
-  newest = tune.phrases(game).last() else panic("a join added no phrase")
-  score = if game.is_complete() { tune.whole_tune(game) } else { newest.score() }
-  Reply { words: words.join(game, pair.held.cell), score, lane: :open }
 }
 
 // The ear alone is enough. What J plays is what F plays upside down just when a try would join.

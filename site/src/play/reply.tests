@@ -5,6 +5,7 @@ import ../rules/grid { Side }
 import ../rules/maker
 import ../rules/puzzle { Piece, Puzzle, small_puzzle }
 import ../rules/recipe { Number, Recipe }
+import ./verdict { reply_to_try }
 
 fn answer(edit game: Game, move: Move) -> Reply {
   made = make_move(edit game, move)
@@ -14,7 +15,7 @@ fn answer(edit game: Game, move: Move) -> Reply {
 fn try_together(edit game: Game) -> Reply {
   pair = game.pair() else panic("the puzzle is complete")
   game.try_together()
-  verdict(game, pair)
+  reply_to_try(game, pair)
 }
 
 pub fn pitches(score: Score) -> List<Int> {

@@ -9,9 +9,10 @@ import ../sound/preferences
 import ../sound/score { Lane, length_of }
 import ./focus
 import ./reply {
-  Move, Reply, go_back, make_move, reply_to, slide, steps_of, touch, verdict, waits_for_its_words,
+  Move, Reply, go_back, make_move, reply_to, slide, steps_of, touch, waits_for_its_words,
 }
 import ./sight { Sight }
+import ./verdict { Ending, reply_to_try }
 import ./words
 
 live saved = storage.slot("game", Game(maker.make(first_recipe)), on.outside_change: catch_up())
@@ -63,13 +64,15 @@ fn catch_up() {
 }
 
 pub fn make(move: Move) {
-  miss = cut_try_short() else return
+  ending = end_try()
+  if ending.uses_up_the_key() { return }
   made = change_game(it => make_move(edit it, move))
-  present(reply_to(made, @game, @pace).after(miss))
+  present(ending.followed_by(reply_to(made, @game, @pace)))
 }
 
 pub fn take_back() {
-  miss = cut_try_short() else return
+  ending = end_try()
+  if ending.uses_up_the_key() { return }
   (known, chosen_pace) = (@history, @pace)
   (reply, left) = @saved.change(it => {
     var moves = known
@@ -77,7 +80,7 @@ pub fn take_back() {
   })
 
   @history = left
-  present(reply.after(miss))
+  present(ending.followed_by(reply))
 }
 
 // Changes the newest save, and records that in the history.
@@ -97,55 +100,49 @@ pub fn slide_finger(direction: Direction) {
 }
 
 fn put_finger(step: Int, on_lane: Lane?, default_words: Str) {
-  miss = cut_try_short() else return
+  ending = end_try()
+  if ending.uses_up_the_key() { return }
   var reply = touch(@game, on_lane else @lane, step, @pace)
   if reply.words.is_empty() { reply.words = default_words }
-  present(reply.after(miss))
+  present(ending.followed_by(reply))
   if not reply.score.is_empty() { @finger = step }
 }
 
+// During a try, this only gets its verdict.
 pub fn try_together() {
-  if @pressed is not none {
-    finish_try()
-    return
-  }
-
+  if end_try() != :no_try { return }
   pair = @game.pair() else return make(:ask_where)
   score = steps_of(@game, pair, :together, @pace)
   @pressed = pair
   present(Reply { score })
-  finish_try_after(length_of(score))
+  end_try_after(length_of(score))
 }
 
 // The first Escape during a try gets its verdict.
 pub fn hush() {
-  if @pressed is none { player.hush() } else { finish_try() }
+  if end_try() == :no_try { player.hush() }
 }
 
 // Leaves nothing playing or pending, for when the player turns to something else. If a try was
-// under way, its verdict is still read out, and this returns those words for the caller to show.
-pub fn step_away() -> Text {
-  if finish_try() {
-    player.drop_music()
-    return @message.words
-  }
-
-  player.hush()
-  ""
+// under way, its verdict is still read out, and is returned for the caller to show.
+pub fn step_away() -> Text? {
+  verdict = end_try().verdict()
+  if verdict is none { player.hush() } else { player.drop_music() }
+  verdict
 }
 
 pub fn announce(sentence: Str) { present(Reply { words: sentence }) }
 
-action finish_try_after(time: Duration) {
+action end_try_after(time: Duration) {
   restart if running
 
   await sleep(time)
-  finish_try()
+  _ = end_try()
 }
 
-// Returns true if there was a verdict to give.
-fn finish_try() -> ignorable Bool {
-  pair = @pressed else return false
+// Gives the verdict of the try that's under way, whether its sound is over or has been cut short.
+fn end_try() -> Ending {
+  pair = @pressed else return :no_try
   @pressed = none
 
   // Another tab may have moved the pieces, or started others, without this one having heard yet.
@@ -157,17 +154,14 @@ fn finish_try() -> ignorable Bool {
   })
 
   player.hush()
-  if was_tried { present(verdict(@game, pair)) }
-  was_tried
-}
+  is_miss = @game.misses.has(pair)
+  if not was_tried {
+    return :dropped(if is_miss { words.miss(@game, pair) } else { none })
+  }
 
-// A move that's made during a try gets its verdict at once. This returns the verdict's words if
-// the try missed, and otherwise none, since the move was meant for a piece that's gone. With no try
-// under way, there are no words.
-fn cut_try_short() -> Text? {
-  pair = @pressed else return ""
-  finish_try()
-  if @game.misses.has(pair) { words.miss(@game, pair) } else { none }
+  reply = reply_to_try(@game, pair)
+  present(reply)
+  if is_miss { :missed(reply.words) } else { :joined(reply.words) }
 }
 
 fn present(reply: Reply) {

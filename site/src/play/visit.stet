@@ -31,9 +31,9 @@ pub var screen: Screen = if session.has_game and @invitation is none and not @is
 
 pub var popup: Popup? = none
 
-// The verdict of a try that was cut short by opening the first screen or the popup, if one was.
-pub var home_verdict = ""
-pub var popup_verdict = ""
+// The verdict of the try that the player cut short when they last left the workshop, if they did.
+// Whichever they left it for, the first screen or a popup, begins with this.
+pub var verdict: Text? = none
 
 live playing_code = session.game.puzzle.recipe.code()
 
@@ -48,13 +48,12 @@ task name_the_puzzle {
 fn is_playing(recipe: Recipe) -> Bool { session.has_game and session.game.puzzle.recipe == recipe }
 
 pub fn open(popup: Popup) {
-  @popup_verdict = session.step_away()
+  step_away()
   @popup = popup
 }
 
 pub fn close_popup() {
-  // No try can start behind a dialog, so this only stops its sound.
-  _ = session.step_away()
+  player.hush()
   @popup = none
 
   // What had the focus before the dialog may have been joined since.
@@ -62,8 +61,14 @@ pub fn close_popup() {
 }
 
 pub fn go_home() {
-  @home_verdict = session.step_away()
+  step_away()
   @screen = :home
+}
+
+// A popup over the first screen leaves that screen's verdict where it is.
+fn step_away() {
+  cut_short = session.step_away()
+  if @screen == :workshop { @verdict = cut_short }
 }
 
 pub fn carry_on() {
@@ -94,14 +99,14 @@ fn ask_to_give_up(game: Game) -> Bool {
   )
   is_sure =
     await dialog.confirm(question, detail: detail, accept: "Start the new one", decline: "Keep it")
-  player.speak("")
+  player.stop_talking()
   is_sure
 }
 
 pub action share() {
   skip if running
 
-  verdict = session.step_away()
+  cut_short = session.step_away()
   link = "{window.location.origin}{window.location.pathname}?puzzle={@playing_code}"
   outcome = if await Clipboard.write(link) {
     "The link is copied. A friend who opens it gets the very same pieces."
@@ -109,5 +114,5 @@ pub action share() {
     "Send a friend this link, for the very same pieces: {link}"
   }
 
-  session.announce("{verdict} {outcome}".trim())
+  session.announce(if cut_short is some(verdict) { "{verdict} {outcome}" } else { outcome })
 }

@@ -1,4 +1,5 @@
-// Plays one score at a time, and keeps track of the part that's sounding.
+// Plays one score at a time, and keeps track of the part that's sounding. It has the page's voice
+// too.
 import ./preferences
 import ./score { Score, Spot }
 import ./speaker { Speaker }
@@ -23,21 +24,27 @@ pub action play(score: Score) {
   @sounding = none
 }
 
-// Reads the words aloud if the player has asked for that.
+// Reads the words aloud, if the player has asked for that. Whatever was being said stops, even if
+// there are no words to take its place.
 pub fn speak(words: Str) {
   if preferences.chosen.narration == :aloud { Speaker.say(words) }
 }
 
+pub fn stop_talking() { speak("") }
+
+// Stops a score that's playing or waiting, and lets the voice go on. With no such score it leaves
+// the speaker alone, so a note that outlasts its score rings on.
 pub fn drop_music() {
   claim before play(score) { score.is_empty() }
 
   if play.running { play([]) }
 }
 
+// Stops all sound: the score, any note that's still ringing, and the voice.
 pub fn hush() {
   claim play called
   claim before play(score) { score.is_empty() }
 
   play([])
-  speak("")
+  stop_talking()
 }

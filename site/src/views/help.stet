@@ -4,12 +4,12 @@ import ../play/keys
 import ./lesson { Lesson }
 import ./verdict { Verdict }
 
-pub view Help(verdict: Str, on.close) {
+pub view Help(verdict: Text?, on.close) {
   <dialog.Dialog class="help" aria-labelledby="help-title" on.close={on.close()}>
     <div class="stack">
       <Verdict words={verdict}/>
       <header>
-        <h2 id="help-title" tabindex="-1" autofocus={verdict.is_empty()}>"How to play"</h2>
+        <h2 id="help-title" tabindex="-1" autofocus={verdict is none}>"How to play"</h2>
         <button type="button" class="primary" on.click={on.close()}>"Close"</button>
       </header>
       <p>

@@ -13,13 +13,13 @@ pub view Home() {
 
   <div class="hero">
     <div class="pitch">
-      <Verdict words={visit.home_verdict}/>
+      <Verdict words={visit.verdict}/>
       if visit.is_link_broken {
         <p class="broken-link" tabindex="-1" autofocus>
           "This link doesn't name a puzzle. Ask your friend for it again, or choose one here."
         </p>
       }
-      <h2 tabindex="-1" autofocus={not visit.is_link_broken and visit.home_verdict.is_empty()}>
+      <h2 tabindex="-1" autofocus={not visit.is_link_broken and visit.verdict is none}>
         "You can't see these pieces. " <em>"You can hear them."</em>
       </h2>
       <p>

@@ -6,7 +6,7 @@ import ../sound/score { Pace, trace }
 import ./controls { Choice }
 import ./verdict { Verdict }
 
-pub view SoundSettings(verdict: Str, on.close) {
+pub view SoundSettings(verdict: Text?, on.close) {
   live chosen = preferences.chosen
 
   <dialog.Dialog aria-labelledby="sound-title" on.close={on.close()}>
