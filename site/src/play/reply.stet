@@ -164,38 +164,29 @@ pub fn reply_to(move: Move, game: Game, pace: Pace) -> Reply {
 
   match (move, game.pair()) {
     (:ask_board, _) => Reply { words: words.board(game) }
-    (:hear_tune, _) => tune_so_far(game)
+    (:hear_tune, _) => Reply { words: words.tune_so_far(game), score: tune.whole_tune(game) }
     (:ask_where, _) | (_, none) => Reply { words: words.whereabouts(game) }
     (:hear_open, some(pair)) => hearing(game, pair, :open, pace, "")
     (:hear_held, some(pair)) => hearing(game, pair, :held, pace, "")
     (:hear_both, some(pair)) => call_and_answer(game, pair, pace)
     (:hear_wanted, some(pair)) => hearing(game, pair, :wanted, pace, "")
-    (:switch_lamp, some(pair)) => Reply { words: lamp_switched(game, pair) }
-    (:keep_or_put_back, _) => Reply { words: kept_or_put_back(game) }
+    (:switch_lamp, some(pair)) => Reply { words: words.lamp(game, pair) }
+    (:keep_or_put_back, _) => Reply { words: words.kept_or_put_back(game) }
     (:next_nearby, _) if not game.loose.any(piece => piece.is_nearby) => Reply {
-      words: "Nothing is nearby. Press K to keep the piece in your hand.",
+      words: words.nothing_nearby,
     }
     (:turn(_) | :next_piece(_) | :pick_up(_) | :next_nearby, some(pair)) => {
-      hearing(game, pair, :held, pace, "{words.in_hand(game)}.")
+      hearing(game, pair, :held, pace, words.picked_up(game))
     }
     (:next_candidate(_), some(pair)) => candidate_found(game, pair, pace)
     (:rule_out, some(pair)) => {
       found = candidate_found(game, pair, pace)
-      Reply { ..found, words: "Ruled out. {found.words}" }
+      Reply { ..found, words: words.ruled_out(found.words) }
     }
-    (:clear_marks, _) => Reply { words: "Marks cleared. {words.candidates(game)}." }
-    (:hint, some(pair)) => {
-      hearing(
-        game,
-        pair,
-        :held,
-        pace,
-        "{held_name(game, pair)} belongs here. Turn it until it answers.",
-      )
-    }
+    (:clear_marks, _) => Reply { words: words.marks_cleared(game) }
+    (:hint, some(pair)) => hearing(game, pair, :held, pace, words.hint(game, pair.held.cell))
     (:next_open_edge(_) | :choose_open_edge(_), some(pair)) => {
-      name = "{words.open_edge(game, pair.open)}, {words.place_beyond(game, pair.open)}."
-      hearing(game, pair, :open, pace, name)
+      hearing(game, pair, :open, pace, words.gone_to(game, pair.open))
     }
   }
 }
@@ -221,7 +212,7 @@ pub fn go_back(edit game: Game, edit history: History, pace: Pace) -> Reply {
   claim never panics
 
   open = game.pair()?.open
-  if not history.take_back(edit game) { return Reply { words: "Nothing to take back." } }
+  if not history.take_back(edit game) { return Reply { words: words.nothing_to_take_back } }
   pair = game.pair() else panic("a move was taken back after the last join")
   move: Move = if pair.open == open {
     :pick_up(pair.held.cell)
@@ -230,7 +221,7 @@ pub fn go_back(edit game: Game, edit history: History, pace: Pace) -> Reply {
   }
 
   arrival = reply_to(move, game, pace)
-  Reply { ..arrival, words: "Taken back. {arrival.words}" }
+  Reply { ..arrival, words: words.taken_back(arrival.words) }
 }
 
 // The steps of both edges are counted from the same end of the seam, so the open edge is reversed.
@@ -283,19 +274,16 @@ pub fn touch(game: Game, asked: Lane, step: Int, pace: Pace) -> Reply {
   pair = game.pair() else return Reply { words: words.whereabouts(game) }
   lane = if asked == :together and not game.has_missed() { Lane.held } else { asked }
   steps = steps_of(game, pair, lane, pace)
-  beat = steps.get(step) else return Reply { words: "These edges have {steps.size} steps." }
-  if lane == :together {
-    contact = words.contact(game.contacts(pair)[step])
-    return Reply { words: "Step {step + 1}, {contact}.", score: [beat], lane, is_one_step: true }
+  beat = steps.get(step) else return Reply { words: words.no_such_step(steps.size) }
+  told = if lane == :together {
+    words.contact_at(step, game.contacts(pair)[step])
+  } else if game.lamp == :lit {
+    words.height_at(step, heights_along(game, pair, lane)[step])
+  } else {
+    ""
   }
 
-  height = words.height(heights_along(game, pair, lane)[step])
-  Reply {
-    words: if game.lamp == :lit { "Step {step + 1}, height {height}." } else { "" },
-    score: [beat],
-    lane,
-    is_one_step: true,
-  }
+  Reply { words: told, score: [beat], lane, is_one_step: true }
 }
 
 // The step that a finger slides to. Another tab may have changed the edges under it.
@@ -322,7 +310,7 @@ fn call_and_answer(game: Game, pair: Pair, pace: Pace) -> Reply {
   call = hearing(game, pair, :open, pace, "")
   answer = hearing(game, pair, :held, pace, "")
   Reply {
-    words: if game.lamp == :lit { both_shapes(game, pair) } else { "" },
+    words: if game.lamp == :lit { words.both_shapes(game, pair) } else { "" },
     score: call.score + [rest(pace.step_ms)] + answer.score,
     lane: :held,
   }
@@ -330,36 +318,8 @@ fn call_and_answer(game: Game, pair: Pair, pace: Pace) -> Reply {
 
 // The search leaves a candidate in hand, if there is one.
 fn candidate_found(game: Game, pair: Pair, pace: Pace) -> Reply {
-  position = search.position(game)
-    else return Reply { words: "No candidates left. Press Shift X to clear your marks here." }
-  name = "{position + 1} of {search.candidates(game).size}. {words.in_hand(game)}."
-  hearing(game, pair, :held, pace, name)
-}
-
-fn lamp_switched(game: Game, pair: Pair) -> Text {
-  if game.lamp == :lit { "The lamp is lit. {both_shapes(game, pair)}" } else { "The lamp is out." }
-}
-
-fn both_shapes(game: Game, pair: Pair) -> Text {
-  (open, held) = (heights_along(game, pair, :open), heights_along(game, pair, :held))
-  "Open edge: {words.shape(open)} In hand: {words.shape(held)}"
-}
-
-fn held_name(game: Game, pair: Pair) -> Text { game.bird(pair.held.cell).title }
-
-fn kept_or_put_back(game: Game) -> Text {
-  piece = game.held() else return ""
-  name = game.bird(piece.cell).title
-  if piece.is_nearby { "{name} is kept nearby." } else { "{name} is back in the box." }
-}
-
-fn tune_so_far(game: Game) -> Reply {
-  if game.joins.is_empty() {
-    return Reply { words: "There's no tune yet. Each join adds a phrase." }
-  }
-
-  phrases = "Your tune, {game.joins.size} of {game.grid().size() - 1} phrases."
-  Reply { words: phrases, score: tune.whole_tune(game) }
+  position = search.position(game) else return Reply { words: words.no_candidates }
+  hearing(game, pair, :held, pace, words.candidate(game, position))
 }
 
 // The ear alone is enough. What J plays is what F plays upside down just when a try would join.

@@ -96,7 +96,7 @@ pub fn touch_step(step: Int, on_lane: Lane? = none) { put_finger(step, on_lane, 
 // A finger that slides has no number key to tell it where it is, so the step is named.
 pub fn slide_finger(direction: Direction) {
   step = slide(@game, @finger, direction)
-  put_finger(step, none, "Step {step + 1}.")
+  put_finger(step, none, words.step_name(step))
 }
 
 fn put_finger(step: Int, on_lane: Lane?, default_words: Str) {

@@ -42,7 +42,7 @@ pub fn Ending.followed_by(self, take reply: Reply) -> Reply {
   match self {
     :missed(miss) | :dropped(some(miss)) => Reply {
       ..reply,
-      words: if reply.words.is_empty() { miss } else { "No fit. {reply.words}" },
+      words: if reply.words.is_empty() { miss } else { words.after_a_miss(reply.words) },
     }
     :no_try | :joined(_) | :dropped(none) => reply
   }

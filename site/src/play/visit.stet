@@ -7,6 +7,7 @@ import ../rules/recipe { Recipe }
 import ../sound/player
 import ./focus
 import ./session
+import ./words
 
 pub type Screen = home | workshop
 pub type Popup = help | sound
@@ -90,15 +91,13 @@ pub action start(recipe: Recipe) {
 }
 
 fn ask_to_give_up(game: Game) -> Bool {
-  question = "Give up the puzzle that you're on?"
-  detail = "It has {game.placed().size} of its {game.grid().size()} pieces in place."
-
-  // The voice doesn't read buttons, so it says how to reach them.
-  player.speak(
-    "{question} {detail} Press Escape to keep it, or Tab and Enter to start the new one."
+  player.speak(words.give_up_aloud(game))
+  is_sure = await dialog.confirm(
+    words.give_up_question,
+    detail: words.give_up_detail(game),
+    accept: "Start the new one",
+    decline: "Keep it",
   )
-  is_sure =
-    await dialog.confirm(question, detail: detail, accept: "Start the new one", decline: "Keep it")
   player.stop_talking()
   is_sure
 }
@@ -108,11 +107,6 @@ pub action share() {
 
   cut_short = session.step_away()
   link = "{window.location.origin}{window.location.pathname}?puzzle={@playing_code}"
-  outcome = if await Clipboard.write(link) {
-    "The link is copied. A friend who opens it gets the very same pieces."
-  } else {
-    "Send a friend this link, for the very same pieces: {link}"
-  }
-
+  outcome = if await Clipboard.write(link) { words.link_copied } else { words.link_to_send(link) }
   session.announce(if cut_short is some(verdict) { "{verdict} {outcome}" } else { outcome })
 }

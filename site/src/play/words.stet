@@ -1,9 +1,10 @@
-// What the page says. These sentences carry everything that it draws, and are kept short where a
-// melody is about to follow.
+// What the page says, in its messages and in its voice. These sentences carry everything that it
+// draws, and are kept short where a melody is about to follow. Labels and the help are in views/.
 import ../rules/edge { Height, Overlap, misfit }
 import ../rules/game { Game, Loose, Pair }
 import ../rules/grid { Cell, EdgeId, Side }
 import ../rules/search
+import ./reply { heights_along }
 
 table beside(side: Side) -> Str {
   :top    => "Above"
@@ -26,11 +27,15 @@ pub fn place_beyond(game: Game, edge: EdgeId) -> Text {
   place(game, partner.cell)
 }
 
+pub fn gone_to(game: Game, edge: EdgeId) -> Text {
+  "{open_edge(game, edge)}, {place_beyond(game, edge)}."
+}
+
 pub fn loose_piece(game: Game, piece: Loose) -> Text {
   "{game.bird(piece.cell).title}, edge {piece.turns + 1}"
 }
 
-pub fn in_hand(game: Game) -> Text {
+fn in_hand(game: Game) -> Text {
   piece = game.held() else return "Nothing"
   var words = loose_piece(game, piece)
   if piece.is_nearby { words.add(", nearby") }
@@ -39,12 +44,45 @@ pub fn in_hand(game: Game) -> Text {
   words
 }
 
+pub fn picked_up(game: Game) -> Text { "{in_hand(game)}." }
+
+pub fn kept_or_put_back(game: Game) -> Text {
+  piece = game.held() else return ""
+  name = game.bird(piece.cell).title
+  if piece.is_nearby { "{name} is kept nearby." } else { "{name} is back in the box." }
+}
+
+pub const nothing_nearby = "Nothing is nearby. Press K to keep the piece in your hand."
+
+pub fn hint(game: Game, cell: Cell) -> Text {
+  "{game.bird(cell).title} belongs here. Turn it until it answers."
+}
+
+pub fn taken_back(arrival: Str) -> Text { "Taken back. {arrival}" }
+
+pub const nothing_to_take_back = "Nothing to take back."
+
 // This has a true minus sign, since a screen reader may pass over a hyphen.
 pub fn height(height: Height) -> Text {
   if height < 0 { "−{-height}" } else { "{height}" }
 }
 
 pub fn shape(heights: [Height]) -> Text { "Heights {heights.map(height).join(", ")}." }
+
+pub fn both_shapes(game: Game, pair: Pair) -> Text {
+  (open, held) = (heights_along(game, pair, :open), heights_along(game, pair, :held))
+  "Open edge: {shape(open)} In hand: {shape(held)}"
+}
+
+pub fn lamp(game: Game, pair: Pair) -> Text {
+  if game.lamp == :lit { "The lamp is lit. {both_shapes(game, pair)}" } else { "The lamp is out." }
+}
+
+// The code counts steps from 0, and the player from 1.
+pub fn step_name(step: Int) -> Text { "Step {step + 1}." }
+pub fn height_at(step: Int, level: Height) -> Text { "Step {step + 1}, height {height(level)}." }
+pub fn contact_at(step: Int, overlap: Overlap) -> Text { "Step {step + 1}, {contact(overlap)}." }
+pub fn no_such_step(steps: Int) -> Text { "These edges have {steps} steps." }
 
 // How far two edges run into each other at a step, counted from 1 along the held one.
 spec fn overlap_at(held: [Height], open: [Height], step: Int) -> Int {
@@ -63,6 +101,9 @@ spec fn naming(fault: [u8], steps: [Int]) -> [u8] {
   if steps.is_empty() { return [] }
   " " + fault + (if steps.size == 1 { " at step " } else { " at steps " }) + spelled(steps) + "."
 }
+
+// The answer to a key that cut a miss short.
+pub fn after_a_miss(answer: Str) -> Text { "No fit. {answer}" }
 
 pub fn miss(game: Game, pair: Pair) -> Text {
   require pair.held.cell < game.puzzle.pieces.size and pair.open.cell < game.puzzle.pieces.size
@@ -121,6 +162,11 @@ pub fn join(game: Game, cell: Cell) -> Text {
   "{joined} {game.loose.size} to go. {facing(game, next)}"
 }
 
+pub fn tune_so_far(game: Game) -> Text {
+  if game.joins.is_empty() { return "There's no tune yet. Each join adds a phrase." }
+  "Your tune, {game.joins.size} of {game.grid().size() - 1} phrases."
+}
+
 pub fn greeting(game: Game) -> Text {
   pair = game.pair()
     else return "The puzzle is complete. To hear its tune, press M or the Play your tune button."
@@ -142,6 +188,15 @@ pub fn tally(game: Game) -> Text {
 pub fn candidates(game: Game) -> Text {
   search.candidates(game).size.with_noun("candidate", "candidates")
 }
+
+pub fn candidate(game: Game, position: Size) -> Text {
+  "{position + 1} of {search.candidates(game).size}. {in_hand(game)}."
+}
+
+pub const no_candidates = "No candidates left. Press Shift X to clear your marks here."
+
+pub fn ruled_out(found_next: Str) -> Text { "Ruled out. {found_next}" }
+pub fn marks_cleared(game: Game) -> Text { "Marks cleared. {candidates(game)}." }
 
 pub fn whereabouts(game: Game) -> Text {
   pair = game.pair() else return "The puzzle is complete, in {tally(game)}."
@@ -165,6 +220,26 @@ pub fn board(game: Game) -> Text {
 fn name_at(game: Game, cell: Cell) -> Text {
   if game.is_placed(cell) { game.bird(cell).title } else { "empty" }
 }
+
+pub const give_up_question = "Give up the puzzle that you're on?"
+
+pub fn give_up_detail(game: Game) -> Text {
+  "It has {game.placed().size} of its {game.grid().size()} pieces in place."
+}
+
+// The voice doesn't read buttons, so it says how to reach them.
+pub fn give_up_aloud(game: Game) -> Text {
+  "{give_up_question} {give_up_detail(game)} "
+    + "Press Escape to keep it, or Tab and Enter to start the new one."
+}
+
+pub const link_copied = "The link is copied. A friend who opens it gets the very same pieces."
+
+pub fn link_to_send(link: Str) -> Text {
+  "Send a friend this link, for the very same pieces: {link}"
+}
+
+pub const voice_sample = "Now you can play with your eyes shut."
 
 fn listed(items: [Text]) -> Text {
   last = items.last() else return ""

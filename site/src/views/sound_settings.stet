@@ -1,5 +1,6 @@
 // The dialog for the pace, the volume and speech. Each change plays a sample of itself.
 import widgets/dialog
+import ../play/words
 import ../sound/player
 import ../sound/preferences { Narration, Volume }
 import ../sound/score { Pace, trace }
@@ -65,7 +66,7 @@ fn choose_volume(volume: Volume) {
 
 fn choose_narration(narration: Narration) {
   preferences.set_narration(narration)
-  player.speak("Now you can play with your eyes shut.")
+  player.speak(words.voice_sample)
 }
 
 fn play_sample() {
