@@ -3,7 +3,7 @@ import browser
 import widgets/shortcuts { Command }
 import ../rules/game { Direction }
 import ./layout
-import ./reply { Move }
+import ./moves { Move }
 import ./session
 import ./visit
 

@@ -7,11 +7,14 @@ import ../rules/recipe { Recipe, first_recipe }
 import ../sound/player
 import ../sound/preferences
 import ../sound/score { Lane, length_of }
+import ./answers { reply_to }
+import ./finger { slide, touch }
 import ./focus
-import ./reply {
-  Move, Reply, go_back, make_move, reply_to, slide, steps_of, touch, waits_for_its_words,
-}
+import ./lanes { steps_of }
+import ./moves { Move, make_move }
+import ./reply { Reply, waits_for_its_words }
 import ./sight { Sight }
+import ./take_back { go_back }
 import ./verdict { Ending, reply_to_try }
 import ./words
 

@@ -4,7 +4,7 @@ import ../rules/edge { Height, Overlap, misfit }
 import ../rules/game { Game, Loose, Pair }
 import ../rules/grid { Cell, EdgeId, Side }
 import ../rules/search
-import ./reply { heights_along }
+import ./lanes { heights_along }
 
 table beside(side: Side) -> Str {
   :top    => "Above"

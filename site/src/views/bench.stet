@@ -1,6 +1,6 @@
 // The bench, where the open edge and the piece in hand face each other.
 import icons { Icon }
-import ../play/reply { heights_along }
+import ../play/lanes { heights_along }
 import ../play/session
 import ../play/words
 import ../rules/edge { Edge }

@@ -1,10 +1,11 @@
 import random
 import ../rules/edge { is_straight }
-import ../rules/game { join_one }
-import ../rules/grid { Side }
+import ../rules/game { Direction, join_one }
+import ../rules/grid { Cell, EdgeId, Side }
 import ../rules/maker
 import ../rules/puzzle { Piece, Puzzle, small_puzzle }
 import ../rules/recipe { Number, Recipe }
+import ./moves { make_move }
 import ./verdict { reply_to_try }
 
 fn answer(edit game: Game, move: Move) -> Reply {
