@@ -1,6 +1,7 @@
 // Keeps each new message in sight, without moving or hiding what the player is using. If the
 // message can't be seen in its place under the bench, it's pinned to the screen's top or bottom.
 import browser
+import ./landmarks { Band, band_of, band_on_screen, screen_height }
 
 // The page is measured only through this port, so most tests can do without a real browser.
 pub port Sight {
@@ -31,37 +32,46 @@ pub var place_height: F64? = none
 // The button or edge that was used last. The bench's keys use both of its edges.
 var in_use: List<Element> = []
 
-// How far the page was scrolled when the message came.
+// How far the page was scrolled when the message came, or by a scroll that was under way then.
 var scrolled = 0.0
 
-// A stretch of the screen, measured from its top.
-data Band { top: F64, bottom: F64 }
-
+// Each step measures what the one before it changed, so there's a draw between them.
 action place_message() {
   restart if running
 
+  // First, note where things are while the last message still shows. Then let the new one be drawn
+  // in its place, at its own height.
   (used, was) = (@in_use, band_on_screen(@in_use))
-  last_height = document.get_element_by_id("message-place")?.get_bounding_client_rect().height
+  last_height = landmarks.message_place()?.get_bounding_client_rect().height
   put_back()
   await next_draw()
-  message = document.get_element_by_id("message") else return
+
+  // Second, settle the height of that place, so that what's in use can stay where it was.
+  message = landmarks.message() else return
   height = message.get_bounding_client_rect().height
 
-  // Near either end of the page, scrolling may not make up for a message of another height.
+  // Near either end of the page, scrolling may not make up for a message of another height. The
+  // place then keeps its last height, and a message that would stretch it is pinned out of it.
   room_in_place = if scroll_back(used, was) { height } else { last_height else height }
   @place_height = room_in_place
   if height > room_in_place { @pin = pin_clear_of(was) }
   await next_draw()
+
+  // Third, now that the page has its final height, scroll for the last time, and pin the message if
+  // it's out of sight. A pin from the second step is chosen again, by where things have ended up.
   scroll_back(used, was)
   @scrolled = window.scroll_y
-  box = message.get_bounding_client_rect()
-  if box.top < 0.0 or box.bottom > screen_height() or @pin is not none {
-    @pin = pin_clear_of(band_on_screen(@in_use))
+  if @pin is none and is_all_on_screen(message) { return }
+  @pin = pin_clear_of(band_on_screen(@in_use))
+  await next_draw()
 
-    // The browser remembers how far the last pinned message was scrolled.
-    await next_draw()
-    message.scroll_top = 0
-  }
+  // Last, show its beginning. The browser remembers how far the last pinned message was scrolled.
+  message.scroll_top = 0
+}
+
+fn is_all_on_screen(element: Element) -> Bool {
+  box = element.get_bounding_client_rect()
+  box.top >= 0.0 and box.bottom <= screen_height()
 }
 
 fn put_back() {
@@ -87,41 +97,17 @@ fn scroll_back(elements: [Element], was: Band?) -> ignorable Bool {
   drift(elements, top).abs() < 1.0
 }
 
+// How far the elements have moved down from `top`.
 fn drift(elements: [Element], top: F64) -> F64 { (band_of(elements)?.top else top) - top }
-
-fn band_of(elements: [Element]) -> Band? {
-  bands = elements.filter(element => element.is_connected).map(band_at_rest)
-  Band { top: (try bands.first()).top, bottom: (try bands.last()).bottom }
-}
-
-// A try slides the bench's halves together, and they slide back as its verdict comes.
-fn band_at_rest(element: Element) -> Band {
-  box = element.get_bounding_client_rect()
-  slide = slide_of(element) else 0.0
-  Band { top: box.top - slide, bottom: box.bottom - slide }
-}
-
-fn slide_of(element: Element) -> F64? {
-  half = try element.closest(".upper, .lower")
-  (_, down) = window.get_computed_style(half).get_property_value("translate").cut(' ')
-  down?.strip_suffix("px")?.to_float()
-}
-
-fn band_on_screen(elements: [Element]) -> Band? {
-  band = try band_of(elements)
-  if band.bottom > 0.0 and band.top < screen_height() { band } else { none }
-}
-
-fn screen_height() -> F64 { F64(window.inner_height) }
 
 // These listen ahead of the page's own handlers, which make the messages.
 fn listen() {
-  document.on_pointerdown(event => use(target_of(event, ".strip")), capture: true)
+  document.on_pointerdown(event => use(target_of(event, landmarks.strip)), capture: true)
   document.on_click(event => note_click(event), capture: true)
   document.on_keydown(event => note_key(event), capture: true)
   document.on_focusin(event => note_focus(event))
   document.on_scroll(_ => note_scroll())
-  document.on_scrollend(_ => glide.stop())
+  document.on_scrollend(_ => scroll_timer.stop())
   window.on_resize(_ => if @pin is none { put_back() } else { place_message() })
 }
 
@@ -135,13 +121,13 @@ fn use(element: Element?) {
 
 // A tap puts the message back, unless it has selected some of it, such as Share's link.
 fn note_click(event: Event) {
-  use(target_of(event, "button, .open-edge"))
+  use(target_of(event, landmarks.clickable))
   is_selecting = document.get_selection()?.is_collapsed == false
-  if target_of(event, "[data-pinned]") is not none and not is_selecting { put_back() }
+  if target_of(event, landmarks.pinned_message) is not none and not is_selecting { put_back() }
 }
 
 fn note_key(event: Event) {
-  @in_use = document.query_selector_all(".upper .strip, .lower .strip").list()
+  @in_use = landmarks.facing_edges()
   use(target_of(event, "button"))
 }
 
@@ -150,7 +136,7 @@ fn note_focus(event: Event) {
   button = target_of(event, "button") else return
   use(button)
   if @pin is none { return }
-  message = document.get_element_by_id("message")?.get_bounding_client_rect() else return
+  message = landmarks.message()?.get_bounding_client_rect() else return
   box = button.get_bounding_client_rect()
   if box.top < message.bottom and message.top < box.bottom { put_back() }
 }
@@ -158,12 +144,13 @@ fn note_focus(event: Event) {
 // The player's next scroll puts the message back. One that was under way when it came doesn't.
 fn note_scroll() {
   if window.scroll_y == @scrolled { return }
-  if glide.running { @scrolled = window.scroll_y } else if @pin is not none { put_back() }
-  glide()
+  was_under_way = scroll_timer.running
+  if was_under_way { @scrolled = window.scroll_y } else if @pin is not none { put_back() }
+  scroll_timer()
 }
 
-// This runs while the page is scrolling. Not every browser says when that ends.
-action glide() {
+// A scroll counts as under way while this is running, since not every browser says when one ends.
+action scroll_timer() {
   restart if running
 
   await sleep(500ms)

@@ -1,8 +1,11 @@
 .upper { --slab: #3a3360; --thread: var(--open); }
 .lower { --slab: #27405c; --thread: var(--held); }
+
+/* slide_of in play/landmarks.stet reads this `translate`, so slide the halves by nothing else. */
 .upper, .lower { transition: translate 220ms ease-out; }
 .pressed .upper { translate: 0 1.625rem; }
 .pressed .lower { translate: 0 -1.625rem; }
+
 .seam { position: relative; z-index: 1; height: 1.5rem; }
 
 .slab { display: flex; flex-wrap: wrap; align-items: center; gap: 0.75rem 1rem; background: var(--slab); }

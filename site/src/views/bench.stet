@@ -19,6 +19,7 @@ pub view Bench(game: Game, pair: Pair, piece: Loose) {
     else => if game.has_missed() { @steps } else { 0 }
   }
 
+  // play/landmarks.stet finds the two halves by the classes `upper` and `lower`.
   <div class="pair" class.pressed={@is_pressed}>
     <div class="upper">
       <OpenEdge game={game} pair={pair}/>

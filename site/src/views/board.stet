@@ -32,6 +32,7 @@ pub view Board(game: Game, singer: Cell?, on.choose: EdgeId) {
     for cell in @placed {
       <path class="piece" d={piece_outline(game, cell)}/>
     }
+    // play/landmarks.stet finds these by the class `open-edge`.
     for edge in game.open_edges() key (edge.cell, edge.side.name) {
       <g
         role="presentation"

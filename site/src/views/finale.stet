@@ -10,6 +10,7 @@ pub view Finale(game: Game) {
   live fewest = game.grid().size() - 1
 
   <div class="finale">
+    // play/focus.stet finds this by its id.
     <h2 id="finale" tabindex="-1" on.mount={focus.keep()}>"The dawn chorus is complete"</h2>
     <p>
       "You joined {game.grid().size()} pieces in {words.tally(game)}. "

@@ -1,4 +1,5 @@
-// The line on which every message is shown, and given to a screen reader.
+// The line on which every message is shown, and given to a screen reader. play/landmarks.stet finds
+// it by its two ids and by `data-pinned`.
 import ../play/session
 import ../play/sight { Sight }
 

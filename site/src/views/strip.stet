@@ -76,7 +76,7 @@ fn mark_of(overlap: Overlap) -> Text {
 }
 
 // Sounds each step that a finger or a pressed mouse runs over. The number keys do the same, so
-// this is hidden from screen readers.
+// this is hidden from screen readers. play/landmarks.stet finds it by the class `strip`.
 view Fingerboard(lane: Lane, steps: Int, children: view()) {
   var touched: Int? = none
 

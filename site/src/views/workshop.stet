@@ -17,7 +17,8 @@ pub view Workshop() {
   <div class="workshop" class.complete={game.is_complete()}>
     <div class="column">
       if game.pair() is some(pair) and game.held() is some(piece) {
-        // In an application, a screen reader passes keys on to the page.
+        // In an application, a screen reader passes keys on to the page. play/focus.stet finds
+        // this by its id.
         <div
           id="bench"
           class="bench"
