@@ -203,8 +203,8 @@ Only tested:
   and edges at random in Chromium, on screens of many sizes.
 - Text, the empty places, the shadows and the tune show in high contrast. test/contrast.py measures
   pictures of every screen in Chromium's light and dark themes.
-- Other keyboards play as a US one does. test/layouts.py presses Russian, French and Dvorak keys in
-  Chromium, and every key of layouts that are drawn at random.
+- Other keyboards play as a US one does. test/other_keyboards.py presses Russian, French and Dvorak keys in
+  Chromium, and every key of keyboards that are drawn at random.
 - Escape or another move drops music that's waiting. No key, and no button at the top of the page,
   keeps the page's voice from starting a try's verdict. After any of those buttons, the whole verdict
   is on the screen or dialog that's in front, where it has the focus or is the message.

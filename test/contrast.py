@@ -1,7 +1,7 @@
 #!/usr/bin/env python3
 """Takes pictures of the built page in Chromium's high-contrast themes, and measures what shows."""
-import chromium
-from device import Device, screens
+from helpers import chromium
+from helpers.device import Device, screens
 
 # The drawings that have no ground of their own, and so are seen against the theme's.
 SHAPES = ".place, .unseen, .lines, .note, button svg"

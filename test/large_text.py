@@ -2,8 +2,8 @@
 """Opens each screen and dialog of the built page in Chromium, with the browser's font enlarged."""
 import random
 
-import chromium
-from device import Device, screens
+from helpers import chromium
+from helpers.device import Device, screens
 
 
 class Reader(Device):

@@ -1,7 +1,7 @@
 #!/usr/bin/env python3
 """Taps the built page in Chromium, and looks for each answer on the screen."""
-import chromium
-from phone import Phone
+from helpers import chromium
+from helpers.phone import Phone
 
 COPIED = "The link is copied. A friend who opens it gets the very same pieces."
 

@@ -36,7 +36,7 @@ class Handler(http.server.SimpleHTTPRequestHandler):
             return super().do_GET()
         page = (SITE / "index.html").read_text()
         page = re.sub(r"<meta http-equiv=.Content-Security-Policy[^>]*>", "", page, flags=re.I)
-        recorder = pathlib.Path(__file__).with_name("record.js").read_text()
+        recorder = pathlib.Path(__file__).with_name("helpers").joinpath("sound.js").read_text()
         self.reply(page.replace("<title>", f"<script>{recorder}</script><title>", 1))
 
     def do_POST(self):
@@ -55,7 +55,7 @@ class Handler(http.server.SimpleHTTPRequestHandler):
 
 
 def record(chromium, **query):
-    """Plays one of record.js's scenes, and returns its samples and its cues."""
+    """Plays one of sound.js's scenes, and returns its samples and its cues."""
     server = http.server.ThreadingHTTPServer(("127.0.0.1", 0), Handler)
     threading.Thread(target=server.serve_forever, daemon=True).start()
     address = f"http://127.0.0.1:{server.server_port}/?{urllib.parse.urlencode(query)}"

@@ -2,8 +2,8 @@
 """Taps the built page at random in Chromium, on many screens, and looks for each answer."""
 import random
 
-import chromium
-from phone import Phone
+from helpers import chromium
+from helpers.phone import Phone
 
 # Each has a width, a height and a font.
 SCREENS = [

@@ -2,8 +2,8 @@
 import browser
 import widgets/shortcuts { Command }
 import ../rules/game { Direction }
-import ./layout
 import ./moves { Move }
+import ./other_keyboards
 import ./session
 import ./visit
 
@@ -71,7 +71,7 @@ live available = commands.filter(command => match command.id {
 var listener = shortcuts.Listener()
 
 pub fn press(pressed: KeyEvent) {
-  key = layout.as_understood(pressed)
+  key = other_keyboards.as_understood(pressed)
   if key.key != pressed.key and has_alt_graph(pressed) { return }
   step = if @is_at_bench { step_under(key) } else { none }
   order = step else @listener.press(key, @available) else return
@@ -83,7 +83,7 @@ pub fn press(pressed: KeyEvent) {
   if not key.repeat { obey(order) }
 }
 
-// AltGr is the right Alt of many layouts, but a browser needn't report it as Alt.
+// AltGr is the right Alt of many keyboards, but a browser needn't report it as Alt.
 fn has_alt_graph(key: KeyEvent) -> Bool {
   browser.event_of(key.handle)?.as<KeyboardEvent>()?.get_modifier_state("AltGraph") else false
 }

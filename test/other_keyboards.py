@@ -8,7 +8,7 @@ import random
 import string
 import types
 
-import chromium
+from helpers import chromium
 
 MODIFIERS = {"alt": 1, "ctrl": 2, "meta": 4, "shift": 8}
 
@@ -31,7 +31,7 @@ OTHERS = [*"жЖφשéßıİ٣२ก§ि𞤢", "لا", *(sign for sign in strin
 
 
 class Keyboard(chromium.Tab):
-    scripts = ["layouts.js"]
+    scripts = ["other_keyboards.js"]
 
     def look(self):
         return types.SimpleNamespace(**self.run("look()"))
@@ -150,15 +150,15 @@ def play(tab, keys):
         yield first.is_taken, first.has_help, first.pitches + then.pitches, then.message, then.game
 
 
-def check_any_layout_plays_as_the_us_one_does(tab):
+def check_any_keyboard_plays_as_the_us_one_does(tab):
     draw = random.Random(1)
     for _ in range(3):
         keys = draw.sample(US_KEYS, len(US_KEYS))
         wanted = list(play(tab, keys))
         relabeled = [(draw.choice(OTHERS), *rest) for _, *rest in keys]
         moved = [(typed, draw.choice(list(US)) if typed in OWN else place, *shift) for typed, place, *shift in keys]
-        for layout in [moved, relabeled]:
-            for key, us_key, done, us_done in zip(layout, keys, play(tab, layout), wanted):
+        for keyboard in [moved, relabeled]:
+            for key, us_key, done, us_done in zip(keyboard, keys, play(tab, keyboard), wanted):
                 assert done == us_done, f"{key} doesn't do what {us_key} does"
 
 
@@ -182,7 +182,7 @@ def check_what_never_goes_by_its_place(tab):
 
 with chromium.open_tab(Keyboard) as opened:
     check_what_never_goes_by_its_place(opened)
-    check_any_layout_plays_as_the_us_one_does(opened)
+    check_any_keyboard_plays_as_the_us_one_does(opened)
     check_dvorak_and_us(opened)
     check_russian(opened)
     check_the_search_in_russian(opened)

@@ -1,7 +1,7 @@
 """A tab on a device of any size, for the scripts that check what the page looks like."""
 import json
 
-import chromium
+from . import chromium
 
 KEY_NUMBERS = {"Tab": 9, "Enter": 13, "Escape": 27, "ArrowUp": 38, "ArrowRight": 39}
 

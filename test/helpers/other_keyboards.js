@@ -1,4 +1,4 @@
-// Loaded ahead of the built page by layouts.py. It notes what the page does about each key.
+// Loaded ahead of the built page by other_keyboards.py. It notes what the page does about each key.
 let pitches = [];
 let lastKey;
 let now = 0;

@@ -1,5 +1,5 @@
 """A device that can tell where the message is, for messages.py and taps.py."""
-from device import Device
+from .device import Device
 
 
 class Phone(Device):

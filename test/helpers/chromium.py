@@ -1,4 +1,4 @@
-"""Opens the built page in Chromium, for the scripts beside this file."""
+"""Opens the built page in Chromium, for the checks in the folder above."""
 import contextlib
 import http.server
 import itertools
