@@ -36,7 +36,7 @@ class Camera(Device):
 def check_the_lamp_and_the_shadows(tab, theme):
     tab.start("nine-keen-42")
     lamp_out = tab.picture()
-    tab.press("l")
+    tab.press_keys("l")
     faint = tab.ask("faintTexts", tab.picture(), "[aria-label=Lamp], [aria-label=Lamp] *")
     assert not faint, f"{theme}: {faint} can hardly be read"
     assert tab.ask("differences", tab.picture(), lamp_out, "[aria-label=Lamp]")[0] >= 3, f"{theme}: the lamp looks out"

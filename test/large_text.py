@@ -36,7 +36,7 @@ def check_what_opens_shows_its_beginning(tab):
     for button in ["Help", "Sound and speech", "New puzzle"]:
         for keys in ["", "s t", "s s t"]:
             tab.start()
-            tab.press(keys)
+            tab.press_keys(keys)
             tab.click(button)
             assert tab.ask("showsItsBeginning"), f"{button} after {keys!r} opens part of the way down"
     tab.click("Start listening")

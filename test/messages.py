@@ -55,7 +55,7 @@ def check_putting_it_back(phone):
 
     phone.tap_on("Share")
     for _ in range(16):
-        phone.press("Tab")
+        phone.press_keys("Tab")
         assert not phone.run("named('button:focus') && isUnderMessage('button:focus')"), "Tab led under the message"
 
     phone.ask("scrollToShow", "h1", 1)
@@ -111,7 +111,7 @@ def check_a_verdict_scrolls_nothing(phone):
     phone.set_screen(320, 568)
     phone.start()
     was = phone.run("scrollY")
-    phone.press("t Escape")
+    phone.press_keys("t Escape")
     assert phone.run("scrollY") == was > 0
 
 

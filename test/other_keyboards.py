@@ -10,8 +10,6 @@ import types
 
 from helpers import chromium
 
-MODIFIERS = {"alt": 1, "ctrl": 2, "meta": 4, "shift": 8}
-
 # What each place types on a US keyboard, without Shift and with it.
 US = {
     **{f"Key{letter}": letter.lower() + letter for letter in string.ascii_uppercase},
@@ -36,36 +34,21 @@ class Keyboard(chromium.Tab):
     def look(self):
         return types.SimpleNamespace(**self.run("look()"))
 
-    def click(self, selector):
-        self.run(f"document.querySelector({selector!r}).click()")
-        return self.look()
-
-    def start(self, puzzle="four-gentle-1"):
-        self.run("if (location.host) localStorage.clear()")
-        self.visit(puzzle, showing="form")
-        return self.click("form .primary")
-
-    def press(self, typed, place, *modifiers, is_held=False):
-        """Presses the key that's at `place` on a US keyboard, and which types `typed` on this one."""
+    def answer_to(self, typed, place, *modifiers, is_held=False):
+        """All that the page does about a key."""
         if len(typed) > 1 and not typed.isascii():
             return self.fire(key=typed, code=place, shiftKey="shift" in modifiers)
-        key = {"key": typed, "code": place, "modifiers": sum(MODIFIERS[name] for name in modifiers)}
-        text = typed if len(typed) == 1 and set(modifiers) <= {"shift"} else ""
-        self.call("Input.dispatchKeyEvent", type="keyDown", text=text, autoRepeat=is_held, **key)
-        self.call("Input.dispatchKeyEvent", type="keyUp", **key)
+        self.press(typed, place, *modifiers, is_held=is_held)
         return self.look()
 
     def fire(self, **key):
         """Makes a key's event by hand, since DevTools can't hold AltGr or type two letters at once."""
         event = json.dumps({**key, "bubbles": True, "cancelable": True})
-        self.run(f"document.activeElement.dispatchEvent(new KeyboardEvent('keydown', {event}))")
+        self.run(f"document.activeElement.dispatchEvent(new KeyboardEvent('keydown', {event})); pause()")
         return self.look()
 
     def escape(self):
-        # A dialog only closes for the key's number.
-        for kind in ["keyDown", "keyUp"]:
-            self.call("Input.dispatchKeyEvent", type=kind, key="Escape", code="Escape", windowsVirtualKeyCode=27)
-        after = self.look()
+        after = self.answer_to("Escape", "Escape")
         assert not after.has_help
         return after
 
@@ -79,30 +62,31 @@ def flute(*heights):
 def check_russian(tab):
     tab.start()
     for typed in "аА":
-        heard = tab.press(typed, "KeyF").pitches
+        heard = tab.answer_to(typed, "KeyF").pitches
         assert heard[-10:] == flute(-4, 0, -1, 4, 1), f"{typed} in F's place played {heard}"
-    said = [tab.press(*key).message for key in [("ю", "Period"), ("ю", "Period"), ("б", "Comma")]]
+    said = [tab.answer_to(*key).message for key in [("ю", "Period"), ("ю", "Period"), ("б", "Comma")]]
     assert said == ["Step 1.", "Step 2.", "Step 1."], said
-    tab.press("е", "KeyT")
+    tab.answer_to("е", "KeyT")
     assert tab.escape().message == "No fit. Collides at steps 4 and 5. Gaps at steps 1 and 3."
-    with_ctrl = tab.press("а", "KeyF", "ctrl")
+    with_ctrl = tab.answer_to("а", "KeyF", "ctrl")
     assert not with_ctrl.is_taken and not with_ctrl.pitches
 
     tab.start("nine-keen-42")
     for key in [("р", "KeyH"), ("ArrowUp", "ArrowUp"), ("е", "KeyT")]:
-        tab.press(*key)
+        tab.answer_to(*key)
     assert tab.escape().message.startswith("Joined! Thrush")
-    assert tab.press("У", "KeyE", "shift").message == "Below Jay, row 2, column 1."
-    assert tab.press("у", "KeyE").message == "Right of Thrush, row 1, column 3."
+    assert tab.answer_to("У", "KeyE", "shift").message == "Below Jay, row 2, column 1."
+    assert tab.answer_to("у", "KeyE").message == "Right of Thrush, row 1, column 3."
 
 
 def check_the_search_in_russian(tab):
-    fresh = tab.start()
-    wanted = tab.press("a", "KeyA")
+    tab.start()
+    fresh = tab.look()
+    wanted = tab.answer_to("a", "KeyA")
     assert wanted.pitches and (wanted.message, wanted.game) == (fresh.message, fresh.game)
-    assert tab.press("ф", "KeyA") == wanted
+    assert tab.answer_to("ф", "KeyA") == wanted
     keys = [("ы", "KeyS"), ("ч", "KeyX"), ("Ы", "KeyS", "shift"), ("Ч", "KeyX", "shift")]
-    said = [tab.press(*key).message for key in keys]
+    said = [tab.answer_to(*key).message for key in keys]
     assert said == [
         "1 of 3. Cardinal, edge 4.",
         "Ruled out. 1 of 2. Magpie, edge 4.",
@@ -115,38 +99,40 @@ def check_a_whole_puzzle_in_russian(tab):
     tab.start()
     for _ in range(12):
         for key in [("р", "KeyH"), ("ArrowUp", "ArrowUp"), ("е", "KeyT")]:
-            tab.press(*key)
+            tab.answer_to(*key)
         tab.escape()
     tab.visit("four-gentle-1", showing=".workshop")
     assert tab.look().message == "The puzzle is complete. To hear its tune, press M or the Play your tune button."
-    tune = tab.click(".finale .primary").pitches
-    assert tune and tab.press("m", "KeyM").pitches == tune and tab.press("ь", "KeyM").pitches == tune
+    tab.click("Play your tune")
+    tune = tab.look().pitches
+    assert tune and tab.answer_to("m", "KeyM").pitches == tune and tab.answer_to("ь", "KeyM").pitches == tune
 
 
 def check_french(tab):
     tab.start()
-    assert tab.press("é", "Digit2").pitches == flute(0)
-    assert tab.press("2", "Digit2", "shift").pitches == flute(0)
-    assert tab.press("-", "Digit6").message == "These edges have 5 steps."
-    assert tab.press(",", "KeyM").message == "Step 1."
-    assert tab.press("m", "Semicolon").message == "There's no tune yet. Each join adds a phrase."
+    assert tab.answer_to("é", "Digit2").pitches == flute(0)
+    assert tab.answer_to("2", "Digit2", "shift").pitches == flute(0)
+    assert tab.answer_to("-", "Digit6").message == "These edges have 5 steps."
+    assert tab.answer_to(",", "KeyM").message == "Step 1."
+    assert tab.answer_to("m", "Semicolon").message == "There's no tune yet. Each join adds a phrase."
 
 
 def check_dvorak_and_us(tab):
-    untouched = tab.start()
-    assert tab.press("y", "KeyT") == untouched and tab.press("!", "Digit1", "shift") == untouched
-    assert tab.press("g", "KeyU") == untouched
-    taken_back = tab.press("u", "KeyF")
+    tab.start()
+    untouched = tab.look()
+    assert tab.answer_to("y", "KeyT") == untouched and tab.answer_to("!", "Digit1", "shift") == untouched
+    assert tab.answer_to("g", "KeyU") == untouched
+    taken_back = tab.answer_to("u", "KeyF")
     assert (taken_back.message, taken_back.pitches, taken_back.game) == ("Nothing to take back.", [], untouched.game)
-    assert tab.press("f", "KeyY").pitches[-10:] == flute(-4, 0, -1, 4, 1)
-    assert tab.press(".", "KeyE").message == "Step 1."
+    assert tab.answer_to("f", "KeyY").pitches[-10:] == flute(-4, 0, -1, 4, 1)
+    assert tab.answer_to(".", "KeyE").message == "Step 1."
 
 
 def play(tab, keys):
     """All that the page does about each key. Escape then settles a try, or closes the help."""
     tab.start("nine-virtuoso-1")
     for key in keys:
-        first, then = tab.press(*key), tab.escape()
+        first, then = tab.answer_to(*key), tab.escape()
         yield first.is_taken, first.has_help, first.pitches + then.pitches, then.message, then.game
 
 
@@ -163,20 +149,21 @@ def check_any_keyboard_plays_as_the_us_one_does(tab):
 
 
 def check_what_never_goes_by_its_place(tab):
-    untouched = tab.start()
+    tab.start()
+    untouched = tab.look()
     for place in US:
         for modifier in ["ctrl", "alt", "meta"]:
-            assert tab.press("ж", place, modifier) == untouched, f"{modifier} with {place} did something"
+            assert tab.answer_to("ж", place, modifier) == untouched, f"{modifier} with {place} did something"
         for name in ["Dead", "Unidentified", "F2"]:
-            assert tab.press(name, place) == untouched, f"{name} at {place} did something"
+            assert tab.answer_to(name, place) == untouched, f"{name} at {place} did something"
         assert tab.fire(key="ę", code=place, modifierAltGraph=True) == untouched, f"AltGr with {place} did something"
 
-    assert not tab.press("а", "KeyF", is_held=True).pitches and not tab.press("é", "Digit2", is_held=True).pitches
-    assert tab.press("ArrowRight", "KeyF").message == "Magpie, edge 1."
+    assert not tab.answer_to("а", "KeyF", is_held=True).pitches and not tab.answer_to("é", "Digit2", is_held=True).pitches
+    assert tab.answer_to("ArrowRight", "KeyF").message == "Magpie, edge 1."
 
     tab.visit("six-keen-2", showing="form")
     tab.run("document.querySelector('[inputmode]').select()")
-    assert not any(tab.press(*key).has_help for key in [("é", "Digit2"), ("§", "Slash", "shift")])
+    assert not any(tab.answer_to(*key).has_help for key in [("é", "Digit2"), ("§", "Slash", "shift")])
     assert tab.run("document.activeElement.value") == "é§"
 
 

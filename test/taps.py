@@ -54,7 +54,7 @@ def check_whatever_is_tapped(phone):
         what = f"{puzzle} at {width} by {height}, font {font}"
         phone.start(puzzle)
         expect_in_sight(phone, height / 2, f"{what}, the greeting")
-        phone.press("l")
+        phone.press_keys("l")
         phone.ask("hasNewMessage")
         for step in range(16):
             if step == 12 and puzzle == "four-gentle-1":
@@ -70,7 +70,7 @@ def check_keys_leave_the_edges_in_sight(phone):
         phone.start("sixteen-virtuoso-999")
         for key in "l3dw":
             phone.ask("scrollToShow", ".seam", draw.uniform(0.2, 0.8))
-            phone.press(key)
+            phone.press_keys(key)
             what = f"{key} at {width} by {height}, font {font}"
             expect_in_sight(phone, max(phone.box(".upper .strip")["top"], height - phone.box(".lower .strip")["bottom"]), what)
             assert not any(phone.ask("isUnderMessage", edge) for edge in [".upper .strip", ".lower .strip"]), what

@@ -8,19 +8,6 @@ navigator.clipboard.writeText = navigator.clipboard.write = async () => {
   if (isClipboardRefused) throw new DOMException("Refused", "NotAllowedError");
 };
 
-const frame = () => new Promise(requestAnimationFrame);
-
-async function settle() {
-  await frame();
-  await frame();
-}
-
-// A target is a button's whole label, or else a selector.
-function named(target) {
-  const isNamed = (button) => (button.ariaLabel ?? button.textContent) === target;
-  return [...document.querySelectorAll("button")].find(isNamed) ?? document.querySelector(target);
-}
-
 // The box of each line of an element's own text.
 function linesOf(element) {
   const range = new Range();

@@ -18,8 +18,7 @@ window.OscillatorNode = class extends OscillatorNode {
 addEventListener("keydown", (event) => (lastKey = event), { capture: true });
 
 // `pitches` has the MIDI note of each oscillator since the last look, overtones included.
-async function look() {
-  await pause();
+function look() {
   return {
     pitches: pitches.splice(0),
     message: document.querySelector("#message")?.textContent ?? null,
