@@ -5,72 +5,45 @@ The page's tests stop at the scores that it plays. This checks that those become
 at the right time.
 """
 import array
+import base64
 import cmath
-import http.server
-import json
 import math
-import os
-import pathlib
-import queue
-import re
-import shutil
-import signal
-import subprocess
-import tempfile
-import threading
-import urllib.parse
+import time
+
+from helpers import chromium
 
 RATE = 22050
 STEP = 0.3
 SILENCE = 0.001
-SITE = pathlib.Path(os.environ["SITE"])
-recordings = queue.Queue()
 
 
-class Handler(http.server.SimpleHTTPRequestHandler):
-    def __init__(self, *arguments):
-        super().__init__(*arguments, directory=SITE)
+class Recorder(chromium.Tab):
+    scripts = ["sound.js"]
+    preferences = {"volume": 100}
 
-    def do_GET(self):
-        if not self.path.startswith("/?"):
-            return super().do_GET()
-        page = (SITE / "index.html").read_text()
-        page = re.sub(r"<meta http-equiv=.Content-Security-Policy[^>]*>", "", page, flags=re.I)
-        recorder = pathlib.Path(__file__).with_name("helpers").joinpath("sound.js").read_text()
-        self.reply(page.replace("<title>", f"<script>{recorder}</script><title>", 1))
+    def let_pass(self, seconds):
+        """Moves the audio clock on. The page looks at that four times a second."""
+        self.run(f"now += {seconds}")
+        time.sleep(0.4)
 
-    def do_POST(self):
-        samples = array.array("f", self.rfile.read(int(self.headers["Content-Length"])))
-        recordings.put((samples, json.loads(urllib.parse.unquote(self.path[1:]))))
-        self.reply("")
+    def cue(self, seconds):
+        """Notes what's shown and said at this moment, and then lets time pass."""
+        start = self.run("now")
+        cue = {"start": start, "end": start + seconds, "message": self.message(), "utterances": self.run("utterances")}
+        self.let_pass(seconds)
+        return cue
 
-    def reply(self, html):
-        self.send_response(200)
-        self.send_header("Content-Type", "text/html; charset=utf-8")
-        self.end_headers()
-        self.wfile.write(html.encode())
+    def join(self):
+        """Makes a try that fits, and lets its sound end before its verdict comes."""
+        before = self.message()
+        self.press_keys("t")
+        self.run("now += 3")
+        while self.message() == before:
+            self.ask("settle")
 
-    def log_message(self, *_):
-        pass
-
-
-def record(chromium, **query):
-    """Plays one of sound.js's scenes, and returns its samples and its cues."""
-    server = http.server.ThreadingHTTPServer(("127.0.0.1", 0), Handler)
-    threading.Thread(target=server.serve_forever, daemon=True).start()
-    address = f"http://127.0.0.1:{server.server_port}/?{urllib.parse.urlencode(query)}"
-    with tempfile.TemporaryDirectory(ignore_cleanup_errors=True) as profile:
-        flags = ["--headless", "--no-sandbox", "--disable-background-networking"]
-        browser = subprocess.Popen(
-            [chromium, *flags, f"--user-data-dir={profile}", address],
-            stderr=subprocess.DEVNULL,
-            start_new_session=True,
-        )
-        try:
-            return recordings.get(timeout=120)
-        finally:
-            os.killpg(browser.pid, signal.SIGKILL)
-            browser.wait()
+    def samples(self):
+        """Ends the recording."""
+        return array.array("f", base64.b64decode(self.ask("recording")))
 
 
 def between(samples, start, end):
@@ -103,8 +76,24 @@ def roughness(samples):
     return sum(max(0, later - earlier) for earlier, later in zip(levels, levels[1:])) / max(levels)
 
 
-def check_voices(chromium):
-    samples, _ = record(chromium, scene="voices", puzzle="four-virtuoso-1", narration="on_screen", seconds=24)
+def record_voices(tab):
+    """Three of the examples, at 0, 2 and 4 seconds, and a finished tune from 10."""
+    tab.open_afresh("four-virtuoso-1")
+    for example in ["Bumps rise, hollows fall", "A wrong edge is rough", "The right edge is smooth"]:
+        tab.click(f"Hear it: {example}")
+        tab.let_pass(2)
+
+    tab.click("Start listening")
+    tab.finish()
+    tab.run("now = 10")
+    tab.press_keys("m")
+    for _ in range(12):
+        tab.let_pass(1)
+    return tab.samples()
+
+
+def check_voices(tab):
+    samples = record_voices(tab)
     pitches = [pitch(step) for step in steps_from(samples, 0)]
     assert pitches == [74, 79, 69, 59, 67], f"the bump and the hollow were sung as {pitches}"
 
@@ -122,8 +111,37 @@ def check_voices(chromium):
     assert peak < 1, f"the sound clips at full volume: {peak}"
 
 
-def check_waits(chromium, narration, seconds_per_letter):
-    samples, cues = record(chromium, scene="waits", puzzle="four-gentle-1", narration=narration, seconds=72)
+def record_waits(tab, narration):
+    """In Gentle no. 1, Magpie joins by its edge 4, then Oriole by its edge 1, and Cardinal by its edge 3."""
+    tab.start(narration=narration)
+    cues = {}
+    for key, name, seconds in [
+        ("ArrowRight", "edge", 4),
+        (".", "step", 1),
+        ("ArrowUp", "edge before Escape", 0.25),
+        ("Escape", "edge after Escape", 4),
+        ("ArrowUp", "edge before a move", 0.25),
+        ("w", "edge after a move", 4),
+        ("ArrowUp", "edge that's sounding", 1.6),
+        ("Escape", "edge that's cut off", 3),
+    ]:
+        tab.press_keys(key)
+        cues[name] = tab.cue(seconds)
+
+    tab.join()
+    cues["phrase"] = tab.cue(16)
+    tab.join()
+    cues["phrase before Escape"] = tab.cue(1)
+    tab.press_keys("Escape")
+    cues["phrase after Escape"] = tab.cue(15)
+    tab.press_keys("ArrowUp ArrowUp")
+    tab.join()
+    cues["tune"] = tab.cue(12)
+    return tab.samples(), cues
+
+
+def check_waits(tab, narration, seconds_per_letter):
+    samples, cues = record_waits(tab, narration)
     assert cues["tune"]["end"] <= len(samples) / RATE, "the scene outlasted the recording"
 
     def first_sound(name, after=0):
@@ -158,8 +176,15 @@ def check_waits(chromium, narration, seconds_per_letter):
     assert not cues["phrase after Escape"]["utterances"], "Escape left the voice speaking"
 
 
-def check_taking_back_in_russian(chromium):
-    samples, cues = record(chromium, scene="slip", puzzle="four-gentle-1", narration="screen_reader", seconds=10)
+def check_taking_back_in_russian(tab):
+    tab.start(narration="screen_reader")
+    tab.press_keys("s s Escape")
+    tab.let_pass(1)
+    tab.press("г", "KeyU")
+    cues = {"key": tab.cue(4)}
+    tab.click("Take back")
+    cues["button"] = tab.cue(4)
+    samples = tab.samples()
     for name, message in [("key", "Taken back. Cardinal, edge 4."), ("button", "Taken back. Cardinal, edge 1.")]:
         assert cues[name]["message"] == message, f"the {name} said {cues[name]['message']!r}"
         part = between(samples, cues[name]["start"], cues[name]["end"])
@@ -167,12 +192,8 @@ def check_taking_back_in_russian(chromium):
         assert 0.03 <= round(heard - 29 * 0.040, 3) < 0.04, f"the {name}'s melody began at {heard}"
 
 
-names = [os.environ.get("CHROME_PATH", ""), "chromium", "chromium-browser", "google-chrome"]
-found = next(filter(None, map(shutil.which, names)), None)
-if found:
-    check_voices(found)
-    check_waits(found, "screen_reader", 0.040)
-    check_waits(found, "aloud", 0.075)
-    check_taking_back_in_russian(found)
-else:
-    pathlib.Path(os.environ["SKIP_FILE"]).write_text("Chromium isn't installed.")
+with chromium.open_tab(Recorder) as opened:
+    check_voices(opened)
+    check_waits(opened, "screen_reader", 0.040)
+    check_waits(opened, "aloud", 0.075)
+    check_taking_back_in_russian(opened)
