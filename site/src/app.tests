@@ -1,8 +1,7 @@
-import json
 import test_tabs { css, open_tab, wait }
 import ./helpers {
-  NoSight, QuietSpeaker, heard, last_score, open_small_puzzle, press_keys, said, saved_game,
-  start_puzzle,
+  NoSight, QuietSpeaker, heard, last_score, open_small_puzzle, press_keys, progress, said,
+  saved_game, start_first_puzzle, start_puzzle, store_game,
 }
 import ./play/sight { Sight }
 import ./rules/game { Game }
@@ -62,8 +61,7 @@ test "a key during a fit makes the join, and isn't passed on to the next piece" 
 }
 
 test "E and Shift+E go round the open edges in opposite directions" {
-  tab = open_tab("/?puzzle=nine-gentle-1")
-  tab.click("Start listening")
+  tab = start_puzzle("nine-gentle-1")
   while tab.count(css(".piece")) < 2 { press_keys(tab, "h up t escape") }
   for (key, place) in [
     ("e", "row 2, column 2."), ("e", "row 2, column 1."), ("shift+e", "row 2, column 2."),
@@ -103,7 +101,7 @@ test "a key acts on the newest save, even if this tab hasn't heard of it" {
   tab = open_small_puzzle()
   var moved = saved_game(tab)
   moved.pick_up(1)
-  tab.store(:local, "game", json.encode(moved), is_heard: false)
+  store_game(tab, moved, is_heard: false)
   tab.press("up")
   wait(1s)
   expect said(tab) == "Robin, edge 2." and heard() == [69, 71, 69, 64, 59, 67]
@@ -116,7 +114,7 @@ test "a try isn't counted in a puzzle that another tab has just started" {
   other.pick_up(1)
   while other.pair() != saved_game(tab).pair() { other.turn(:forward) }
   tab.press("t")
-  tab.store(:local, "game", json.encode(other), is_heard: false)
+  store_game(tab, other, is_heard: false)
   wait(2s)
   expect saved_game(tab) == other
 }
@@ -144,10 +142,9 @@ test "the period and the comma slide a finger along, and it stops at the ends" {
 }
 
 test "the comma still works after another tab has started a puzzle with shorter edges" {
-  tab = open_tab("/?puzzle=four-virtuoso-1")
-  tab.click("Start listening")
+  tab = start_puzzle("four-virtuoso-1")
   tab.press("9")
-  open_tab("/?puzzle=four-gentle-1").click("Start listening")
+  _ = start_first_puzzle()
   press_keys(tab, ", ,")
   expect said(tab) == "Step 4." and heard().size == 1
 }
@@ -173,7 +170,5 @@ test "two tabs that try the same fit at once make one join" {
   tab.press("t")
   other.press("t")
   wait(5s)
-  for each_tab in [tab, other] {
-    expect each_tab.texts(css(".progress")) == ["2 of 4 pieces · 1 try"]
-  }
+  for each_tab in [tab, other] { expect progress(each_tab) == "2 of 4 pieces · 1 try" }
 }

@@ -8,6 +8,7 @@ import ./play/keys { commands }
 import ./play/sight { Sight }
 import ./rules/game { Game }
 import ./rules/puzzle { small_puzzle }
+import ./sound/preferences { Narration }
 import ./sound/score { Score }
 import ./sound/speaker { Speaker }
 
@@ -29,9 +30,11 @@ pub NoSight is Sight {
   fn keep_message(self) {}
 }
 
-pub fn open_small_puzzle() -> BrowserTab {
-  tab = open_blank_tab()
-  tab.store(:local, "game", json.encode(Game(small_puzzle())))
+pub fn open_small_puzzle() -> BrowserTab { open_saved(Game(small_puzzle())) }
+
+pub fn open_saved(game: Game, browser: Str = "tab") -> BrowserTab {
+  tab = open_blank_tab(browser: browser)
+  store_game(tab, game)
   tab.visit("/")
   tab
 }
@@ -39,9 +42,16 @@ pub fn open_small_puzzle() -> BrowserTab {
 // Gentle no. 1, with Puffin on the board. Cardinal is in hand, and Magpie and Oriole come after it.
 pub fn start_first_puzzle() -> BrowserTab { start_puzzle("four-gentle-1") }
 
-pub fn start_puzzle(code: Str) -> BrowserTab {
-  tab = open_tab("/?puzzle={code}")
+// Tabs share their save, unless they're given different browsers.
+pub fn start_puzzle(code: Str, browser: Str = "tab") -> BrowserTab {
+  tab = open_tab("/?puzzle={code}", browser: browser)
   tab.click("Start listening")
+  tab
+}
+
+pub fn start_with(narration: Narration) -> BrowserTab {
+  tab = start_first_puzzle()
+  choose_setting(tab, narration.title)
   tab
 }
 
@@ -61,6 +71,15 @@ pub fn answer_to(tab: BrowserTab, keys: Str) -> Text {
   press_keys(tab, keys)
   said(tab)
 }
+
+// The line above the board, such as "2 of 4 pieces · 1 try".
+pub fn progress(tab: BrowserTab) -> Text {
+  [line] = tab.texts(css(".progress")) else panic("the page doesn't have one line of progress")
+  line
+}
+
+// What the bench calls the open edge and the edge in hand.
+pub fn facing_edges(tab: BrowserTab) -> List<Text> { tab.texts(css(".name strong")) }
 
 pub fn last_score() -> Score {
   call = Speaker.play.calls.last() else panic("nothing was played")
@@ -84,6 +103,11 @@ pub fn play_to_the_end(tab: BrowserTab) {
 
 pub fn saved_game(tab: BrowserTab) -> Game {
   json.try_decode<Game>(tab.stored(:local, "game") else "") else panic("no game is saved")
+}
+
+// Saves a game as another tab would. Word of that can be slow to reach this one.
+pub fn store_game(tab: BrowserTab, game: Game, is_heard: Bool = true) {
+  tab.store(:local, "game", json.encode(game), is_heard: is_heard)
 }
 
 // Takes hints and turns the piece until the next try will fit, unless the puzzle is complete.

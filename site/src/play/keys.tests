@@ -1,6 +1,9 @@
 // The rules are proved of their own functions. These check that the keys hand them the right game.
-import test_tabs { BrowserTab, css, open_tab, wait }
-import ../helpers { NoSight, QuietSpeaker, any_key, last_score, line_up_a_fit, saved_game }
+import test_tabs { css, wait }
+import ../helpers {
+  NoSight, QuietSpeaker, any_key, facing_edges, last_score, line_up_a_fit, progress, saved_game,
+  start_puzzle,
+}
 import ../rules/game { Game }
 import ../rules/recipe { Difficulty }
 import ../sound/score { Score }
@@ -73,8 +76,7 @@ test "whatever is played, it's the edges on the bench that sound, and each pair 
   difficulty: Difficulty,
   steps: Steps,
 ) {
-  tab = open_tab("/?puzzle=four-{difficulty.name}-1")
-  tab.click("Start listening")
+  tab = start_puzzle("four-{difficulty.name}-1")
   var tried = Set<List<Text>>()
   for step in steps {
     if step == :try_a_fit { line_up_a_fit(tab) }
@@ -88,9 +90,9 @@ test "whatever is played, it's the edges on the bench that sound, and each pair 
     if tab.count(css("dialog")) > 0 { tab.click("Close") }
     if Speaker.play.calls.size == plays { continue }
     expect_steps_of_the_bench(last_score(), saved_game(tab))
-    if is_a_try(last_score()) { tried.add(tab.texts(css(".name strong"))) }
+    if is_a_try(last_score()) { tried.add(facing_edges(tab)) }
   }
 
   wait(3s)
-  expect tab.texts(css(".progress"))[0].contains("· {tried.size} tr")
+  expect progress(tab).contains("· {tried.size} tr")
 }

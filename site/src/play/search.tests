@@ -1,9 +1,8 @@
 // The search, as a player meets it at the bench.
-import json
 import test_tabs { BrowserTab, css, open_blank_tab, open_tab, wait }
 import ../helpers {
-  NoSight, QuietSpeaker, answer_to, choose_setting, heard, last_score, press_keys, said, saved_game,
-  start_first_puzzle, start_puzzle,
+  NoSight, QuietSpeaker, answer_to, heard, last_score, press_keys, progress, said, saved_game,
+  start_first_puzzle, start_puzzle, start_with, store_game,
 }
 import ../sound/speaker { Speaker }
 import ./sight { Sight }
@@ -29,8 +28,7 @@ test "in 16 pieces, only 8 of the 60 edges are candidates" {
 }
 
 test "S answers as picking up does, in its words and in its wait for them" {
-  tab = start_first_puzzle()
-  choose_setting(tab, "Wait for my screen reader before a melody")
+  tab = start_with(:screen_reader)
   tab.press("s")
   expect last_score()[0].notes.is_empty() and last_score()[0].wait_ms == 25 * 40
   expect answer_to(tab, "k l s shift+s")
@@ -96,7 +94,7 @@ test "a marked edge can still be reached, and joins if it fits" {
   tab = start_first_puzzle()
   expect answer_to(tab, "s x x left") == "Magpie, edge 4, ruled out."
   expect answer_to(tab, "t escape").starts_with("Joined! Magpie")
-  expect tab.texts(css(".progress")) == ["2 of 4 pieces · 1 try"]
+  expect progress(tab) == "2 of 4 pieces · 1 try"
 }
 
 test "a mark is named after nearby and tried, and clearing it leaves the miss" {
@@ -172,7 +170,7 @@ test "X doesn't say that it ruled out an edge that another tab has just marked" 
   tab.press("s")
   var marked = saved_game(tab)
   marked.mark()
-  tab.store(:local, "game", json.encode(marked), is_heard: false)
+  store_game(tab, marked, is_heard: false)
   expect answer_to(tab, "x") == "1 of 2. Magpie, edge 4." and saved_game(tab).marks.size == 1
 }
 

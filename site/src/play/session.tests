@@ -1,8 +1,7 @@
-import json
 import test_tabs { BrowserTab, css, open_tab, wait }
 import ../helpers {
-  NoSight, QuietSpeaker, any_key, choose_setting, heard, last_score, last_spoken, line_up_a_fit,
-  answer_to, press_keys, said, saved_game, start_first_puzzle,
+  NoSight, QuietSpeaker, answer_to, any_key, heard, last_score, last_spoken, line_up_a_fit,
+  press_keys, progress, said, saved_game, start_first_puzzle, start_puzzle, start_with, store_game,
 }
 import ../sound/preferences { Narration }
 import ../sound/speaker { Speaker }
@@ -14,12 +13,6 @@ with test_tabs, Speaker = QuietSpeaker {}, Sight = NoSight {}
 const magpie_joined =
   "Joined! Magpie lands in row 1, column 2. It's black and white, with a long tail. 2 to go. "
     + "Open edge: Below Puffin. In hand: Oriole, edge 1."
-
-fn start_with(narration: Narration) -> BrowserTab {
-  tab = start_first_puzzle()
-  choose_setting(tab, narration.title)
-  tab
-}
 
 // A try of five steps takes this long.
 const try_time = 1500ms
@@ -80,7 +73,7 @@ test "Escape drops a phrase that's waiting, and the piece stays joined" {
   tab.press("escape")
   wait(5s)
   expect heard().is_empty() and not is_singing(tab)
-  expect tab.texts(css(".progress")) == ["2 of 4 pieces · 1 try"]
+  expect progress(tab) == "2 of 4 pieces · 1 try"
 }
 
 test "another move drops a phrase that's waiting, and the tune still has it" {
@@ -123,7 +116,7 @@ test "a melody that cuts a miss short waits for the verdict, which is read in fu
   press_keys(tab, "t {each("f", "j", "b", "a")}")
   expect said(tab).starts_with("No fit. Collides at")
   expect silence_ms() == said(tab).char_count() * ms_per_letter
-  if narration == :aloud { expect Speaker.say.calls.last()?.args.words == said(tab) }
+  if narration == :aloud { expect last_spoken() == said(tab) }
 }
 
 test "a step under a finger sounds at once, even as it's named" {
@@ -183,7 +176,7 @@ test "a dialog that's opened during a try begins with its verdict, and the next 
   wait(try_time)
   expect begins_with(tab, "dialog", verdict)
   tab.click(close)
-  expect tab.texts(css(".progress")) == ["1 of 4 pieces · 1 try"] and tab.is_focused(button)
+  expect progress(tab) == "1 of 4 pieces · 1 try" and tab.is_focused(button)
   tab.click(button)
   expect not tab.has_text(css("dialog"), verdict) and tab.is_focused(first)
 }
@@ -193,8 +186,7 @@ test "whichever button at the top cuts a try short, the whole verdict is shown a
   keys = each("t", "s s t", "right up up up t escape t escape up up t")
 
   // A friend hears the same try out.
-  friend = open_tab("/?puzzle=four-gentle-1", browser: "friend")
-  friend.click("Start listening")
+  friend = start_puzzle("four-gentle-1", browser: "friend")
   press_keys(friend, keys)
   wait(try_time)
   verdict = said(friend)
@@ -239,7 +231,7 @@ test "whatever is played, a melody waits just as long as the message that comes 
       expect silence_ms() == 0
     } else if said(tab) != last_words {
       expect silence_ms() == speech_ms
-      if narration == :aloud { expect Speaker.say.calls.last()?.args.words == said(tab) }
+      if narration == :aloud { expect last_spoken() == said(tab) }
     } else {
       // Either the same words were said again, or none were.
       expect silence_ms() == speech_ms or silence_ms() == 0
@@ -254,7 +246,7 @@ test "Share during a try says the whole verdict first, and only once" {
   tab.click("Share")
   expect said(tab) == "No fit. Collides at steps 3 and 4. Gaps at steps 1 and 2. {copied}"
   wait(try_time)
-  expect tab.texts(css(".progress")) == ["1 of 4 pieces · 1 try"]
+  expect progress(tab) == "1 of 4 pieces · 1 try"
   tab.click("Share")
   expect said(tab) == copied
 }
@@ -283,7 +275,7 @@ fn lose_a_try_to_another_tab(tab: BrowserTab) {
   tab.press("t")
   var moved = saved_game(tab)
   moved.pick_up_next(:forward)
-  tab.store(:local, "game", json.encode(moved), is_heard: false)
+  store_game(tab, moved, is_heard: false)
 }
 
 test "a key that finds its try dropped does nothing, unless those edges have missed before" {

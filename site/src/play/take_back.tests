@@ -1,9 +1,8 @@
 // Taking back a slip, as a player meets it at the bench.
-import json
 import test_tabs { BrowserTab, css, open_tab, wait }
 import ../helpers {
-  NoSight, QuietSpeaker, answer_to, any_key, choose_setting, heard, last_score, line_up_a_fit, said,
-  press_keys, saved_game, start_first_puzzle, start_puzzle,
+  NoSight, QuietSpeaker, answer_to, any_key, facing_edges, heard, last_score, line_up_a_fit,
+  press_keys, progress, said, saved_game, start_first_puzzle, start_puzzle, start_with, store_game,
 }
 import ../rules/game { Game }
 import ../sound/speaker { Speaker }
@@ -56,7 +55,7 @@ test "when U changes the open edge, it answers as going there does" {
   tab = start_puzzle("nine-keen-42")
   expect answer_to(tab, "s e u") == "Taken back. Right of Jay, row 1, column 2."
   expect heard() == [69, 62, 71, 62, 62, 64, 71, 79]
-  expect tab.texts(css(".name strong")) == ["Right of Jay", "Dove, edge 1"]
+  expect facing_edges(tab) == ["Right of Jay", "Dove, edge 1"]
   tab.press("2")
   expect heard() == [71]
   expect answer_to(tab, "u") == "Taken back. Blackbird, edge 1."
@@ -72,7 +71,7 @@ test "what U leaves is saved, and a reload leaves nothing to take back" {
   tab = start_first_puzzle()
   press_keys(tab, "s s u")
   tab.reload()
-  expect tab.texts(css(".name strong")) == ["Right of Puffin", "Cardinal, edge 4"]
+  expect facing_edges(tab) == ["Right of Puffin", "Cardinal, edge 4"]
   expect_nothing_to_take_back(tab)
 }
 
@@ -113,7 +112,7 @@ test "U passes over the lamp, and reads out the heights while that's lit" {
   tab = start_first_puzzle()
   expect answer_to(tab, "s s l u") == "Taken back. Cardinal, edge 4. Heights 1, −1, 3, 2, −1."
   expect answer_to(tab, "l u") == "Taken back. Cardinal, edge 1."
-  expect tab.texts(css(".progress")) == ["1 of 4 pieces · 0 tries, with the lamp"]
+  expect progress(tab) == "1 of 4 pieces · 0 tries, with the lamp"
 }
 
 test "U goes back no further than the last join, and says so on the closing screen too" {
@@ -133,7 +132,7 @@ test "U during a try gets the verdict, and does nothing else if that was a fit" 
   expect answer_to(tab, "s t u") == "No fit. Taken back. Cardinal, edge 1, tried."
   expect answer_to(tab, "s t u").starts_with("Joined! Magpie")
   wait(5s)
-  expect tab.texts(css(".progress")) == ["2 of 4 pieces · 3 tries"]
+  expect progress(tab) == "2 of 4 pieces · 3 tries"
 }
 
 test "a tab can't take back another's move, or its own from before that" {
@@ -153,7 +152,7 @@ test "another tab's listening, or its U with nothing to take back, leaves this t
   expect_nothing_to_take_back(other)
   expect answer_to(tab, "u") == "Taken back. Cardinal, edge 1."
   wait(1s)
-  expect other.texts(css(".name strong")) == ["Right of Puffin", "Cardinal, edge 1"]
+  expect facing_edges(other) == ["Right of Puffin", "Cardinal, edge 1"]
 }
 
 test "U leaves another tab's move alone, even if this tab hasn't heard of it" {
@@ -161,7 +160,7 @@ test "U leaves another tab's move alone, even if this tab hasn't heard of it" {
   tab.press("s")
   var marked = saved_game(tab)
   marked.mark()
-  tab.store(:local, "game", json.encode(marked), is_heard: false)
+  store_game(tab, marked, is_heard: false)
   if each(true, false) {
     expect answer_to(tab, "up u") == "Taken back. Cardinal, edge 4, ruled out."
   }
@@ -196,8 +195,7 @@ test "the focus follows a piece that U moves" {
 }
 
 test "U's melody waits for all of its message, and the button does what U does" {
-  tab = start_first_puzzle()
-  choose_setting(tab, "Wait for my screen reader before a melody")
+  tab = start_with(:screen_reader)
   expect answer_to(tab, "s s u") == "Taken back. Cardinal, edge 4."
   expect last_score()[0].notes.is_empty() and last_score()[0].wait_ms == 29 * 40
   for words in ["Taken back. Cardinal, edge 1.", "Nothing to take back."] {

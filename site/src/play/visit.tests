@@ -1,9 +1,8 @@
 // What's asked before one puzzle replaces another, and which puzzle the address names.
-import json
 import test_tabs { BrowserTab, css, open_tab, wait }
 import ../helpers {
-  NoSight, QuietSpeaker, broken_link, choose_setting, last_spoken, press_keys, said, saved_game,
-  start_first_puzzle,
+  NoSight, QuietSpeaker, broken_link, last_spoken, press_keys, progress, said, saved_game,
+  start_first_puzzle, start_puzzle, start_with, store_game,
 }
 import ../rules/game { Game, join_one }
 import ../rules/grid { Grid }
@@ -52,12 +51,11 @@ test "a yes about one puzzle doesn't give up another that was begun while the qu
   tab = start_first_puzzle()
   press_keys(tab, "t escape")
   follow_link(tab, "six-keen-2")
-  other = open_tab("/?puzzle=sixteen-keen-2")
-  other.click("Start listening")
+  other = start_puzzle("sixteen-keen-2")
   other.click("Start the new one")
   while other.count(css(".piece")) < 4 { press_keys(other, "h up t escape") }
   tab.click("Start the new one")
-  expect other.texts(css(".progress")) == ["4 of 16 pieces · 7 tries and 3 hints"]
+  expect progress(other) == "4 of 16 pieces · 7 tries and 3 hints"
 }
 
 test "whenever another tab saves its work, that's replaced only after a question about it" {
@@ -68,7 +66,7 @@ test "whenever another tab saves its work, that's replaced only after a question
   if was_asking { tab.click("Start listening") }
   var theirs = Game(linked_puzzle(each("four-gentle-1", "nine-keen-3")))
   join_one(edit theirs)
-  tab.store(:local, "game", json.encode(theirs), is_heard: is_heard)
+  store_game(tab, theirs, is_heard: is_heard)
   tab.click(if was_asking { "Start the new one" } else { "Start listening" })
   wait(1s)
   expect saved_game(tab) == theirs
@@ -84,8 +82,7 @@ fn question_about(placed: Int, size: Int) -> Text {
 
 test "the page's voice reads the question until it's answered, if it reads messages" {
   narration = Narration.all[each(0..Narration.all.size)]
-  tab = start_first_puzzle()
-  choose_setting(tab, narration.title)
+  tab = start_with(narration)
   tab.press("s")
   played = saved_game(tab)
   follow_link(tab, "nine-keen-42")
@@ -110,8 +107,7 @@ type Acts = List<Act> where it.size <= 8
 test "whatever is asked, the voice reads just what the dialog shows, and only while that's open" (
   acts: Acts,
 ) {
-  tab = start_first_puzzle()
-  choose_setting(tab, Narration.aloud.title)
+  tab = start_with(:aloud)
   tab.press("s")
   follow_link(tab, "nine-keen-42")
   for act in [Act.start] + acts {
@@ -123,7 +119,7 @@ test "whatever is asked, the voice reads just what the dialog shows, and only wh
       :join_in_other_tab => {
         var theirs = saved_game(tab)
         if theirs.loose.size > 1 { join_one(edit theirs) }
-        tab.store(:local, "game", json.encode(theirs))
+        store_game(tab, theirs)
       }
     }
 
@@ -142,7 +138,7 @@ test "work that couldn't be saved is asked about too" {
   tab.set_storage_full(true)
   tab.press("k")
   for label in ["New puzzle", "9", "Start listening", "Start the new one"] { tab.click(label) }
-  expect tab.texts(css(".progress")) == ["1 of 9 pieces · 0 tries"]
+  expect progress(tab) == "1 of 9 pieces · 0 tries"
 }
 
 test "a save that can't be read makes way without a question" {

@@ -1,6 +1,7 @@
 import test_tabs { BrowserTab, css, wait }
 import ../helpers {
-  NoSight, QuietSpeaker, answer_to, heard, open_small_puzzle, press_keys, said, start_first_puzzle,
+  NoSight, QuietSpeaker, answer_to, facing_edges, heard, open_small_puzzle, press_keys, progress,
+  said, start_first_puzzle,
 }
 import ../play/sight { Sight }
 import ../sound/speaker { Speaker }
@@ -8,24 +9,22 @@ import ./outline { curve_ends }
 
 with test_tabs, Speaker = QuietSpeaker {}, Sight = NoSight {}
 
-fn names(tab: BrowserTab) -> List<Text> { tab.texts(css(".name strong")) }
-
 fn marks(tab: BrowserTab) -> List<Int> {
   [".mark.gap", ".mark.smooth", ".mark.collision"].map(kind => tab.count(css(kind)))
 }
 
 test "the buttons do what the keys do, and the bench names both edges" {
   tab = open_small_puzzle()
-  expect names(tab) == ["Right of Wren", "Dove, edge 1"]
+  expect facing_edges(tab) == ["Right of Wren", "Dove, edge 1"]
   tab.click("Next edge")
   tab.click("Turn")
-  expect names(tab) == ["Below Wren", "Dove, edge 2"]
+  expect facing_edges(tab) == ["Below Wren", "Dove, edge 2"]
   tab.click("Listen to the open edge")
   expect heard() == [69, 62, 74, 62, 67, 79]
   tab.click("Hint")
   tab.click("Try together")
   wait(2s)
-  expect tab.texts(css(".progress")) == ["1 of 4 pieces · 1 try and 1 hint"]
+  expect progress(tab) == "1 of 4 pieces · 1 try and 1 hint"
 }
 
 test "each stud lights as its step sounds" {
@@ -88,7 +87,7 @@ test "the lamp gives the same heights to the eye and in words, and the score rem
   expect said(tab) == "Step 4, height −4."
   press_keys(tab, "l up")
   expect said(tab) == "Robin, edge 3." and tab.count(css(".rim")) == 0
-  expect tab.texts(css(".progress")) == ["1 of 4 pieces · 0 tries, with the lamp"]
+  expect progress(tab) == "1 of 4 pieces · 0 tries, with the lamp"
 }
 
 test "the bench shows the place to fill, the edge that faces it, and which step is which" {

@@ -1,6 +1,5 @@
-import json
-import test_tabs { BrowserTab, css, open_blank_tab, wait }
-import ../helpers { NoSight, QuietSpeaker, open_small_puzzle, press_keys, said }
+import test_tabs { BrowserTab, css, wait }
+import ../helpers { NoSight, QuietSpeaker, open_saved, open_small_puzzle, press_keys, said }
 import ../play/sight { Sight }
 import ../rules/game { Game }
 import ../rules/puzzle { recut_small_puzzle, small_puzzle }
@@ -67,9 +66,7 @@ test "until the lamp is lit, two puzzles that differ in their unjoined shapes lo
   )
   var views = List<List<Text>>(), lit_outlines = List<Text?>()
   for index, puzzle in [small_puzzle(), recut_small_puzzle(keeps_first_seam: is_joined)] {
-    tab = open_blank_tab(browser: "player {index}")
-    tab.store(:local, "game", json.encode(Game(puzzle)))
-    tab.visit("/")
+    tab = open_saved(Game(puzzle), browser: "player {index}")
     var messages = List<Text>()
     for key in keys.words() {
       tab.press(key)

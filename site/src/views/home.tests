@@ -1,7 +1,7 @@
 import test_tabs { BrowserTab, css, open_blank_tab, open_tab, wait }
 import ../helpers {
-  NoSight, QuietSpeaker, broken_link, heard, open_small_puzzle, play_to_the_end, press_keys, said,
-  saved_game, start_first_puzzle,
+  NoSight, QuietSpeaker, broken_link, heard, open_small_puzzle, play_to_the_end, press_keys,
+  progress, said, saved_game, start_first_puzzle, start_puzzle,
 }
 import ../play/sight { Sight }
 import ../rules/grid { Grid }
@@ -61,8 +61,7 @@ test "a friend who opens the link hears the same pieces" {
 // The maker's own tests pin its native build, and the page runs it as JavaScript.
 test "a link opens the very pieces that the maker's tests pin" {
   code = "{each("four", "sixteen")}-{each("gentle", "keen", "virtuoso")}-{each(1, 999)}"
-  tab = open_tab("/?puzzle={code}")
-  tab.click("Start listening")
+  tab = start_puzzle("{code}")
   expect saved_game(tab).puzzle == linked_puzzle(code)
 }
 
@@ -75,11 +74,11 @@ test "a link doesn't replace a puzzle that's under way without asking" {
   tab.click("Keep it")
   tab.click("Back to my puzzle")
   tab.reload()
-  expect tab.texts(css(".progress")) == ["2 of 4 pieces · 1 try"]
+  expect progress(tab) == "2 of 4 pieces · 1 try"
   tab.visit("/?puzzle=sixteen-virtuoso-999")
   tab.click("Start listening")
   tab.click("Start the new one")
-  expect tab.texts(css(".progress")) == ["1 of 16 pieces · 0 tries"]
+  expect progress(tab) == "1 of 16 pieces · 0 tries"
 }
 
 test "leaving in the middle of a try settles it, and the keys rest until the player is back" {
@@ -90,7 +89,7 @@ test "leaving in the middle of a try settles it, and the keys rest until the pla
   press_keys(tab, "t k")
   wait(5s)
   tab.click("Back to my puzzle")
-  expect tab.texts(css(".progress")) == ["2 of 4 pieces · 1 try"]
+  expect progress(tab) == "2 of 4 pieces · 1 try"
 }
 
 test "a finished puzzle makes way for another without a question" {
@@ -98,7 +97,7 @@ test "a finished puzzle makes way for another without a question" {
   play_to_the_end(tab)
   tab.click("Choose another")
   tab.click("Start listening")
-  expect tab.texts(css(".progress")) == ["1 of 4 pieces · 0 tries"]
+  expect progress(tab) == "1 of 4 pieces · 0 tries"
 }
 
 test "a bad link, or a save that's been tampered with, leads to the first screen" {
@@ -125,7 +124,7 @@ test "the puzzle can be played when nothing can be saved" {
   tab.visit("/?puzzle=six-keen-5")
   tab.click("Start listening")
   press_keys(tab, "up up t escape")
-  expect tab.texts(css(".progress")) == ["1 of 6 pieces · 1 try"]
+  expect progress(tab) == "1 of 6 pieces · 1 try"
 }
 
 fn first_outline(tab: BrowserTab) -> Text {

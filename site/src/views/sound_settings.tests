@@ -1,7 +1,7 @@
-import test_tabs { BrowserTab, css, wait }
+import test_tabs { css, wait }
 import ../helpers {
-  NoSight, QuietSpeaker, choose_setting, heard, last_score, open_small_puzzle, press_keys, said,
-  start_first_puzzle,
+  NoSight, QuietSpeaker, choose_setting, heard, last_score, last_spoken, open_small_puzzle,
+  press_keys, said, start_first_puzzle,
 }
 import ../play/sight { Sight }
 import ../sound/speaker { Speaker }
@@ -42,7 +42,7 @@ test "the page's own voice reads what the screen says, and Escape stops it" {
   wait(2s)
   expect spoken()[1..] == ["Dove, edge 2.", "Dove, edge 1.", said(tab)]
   tab.press("escape")
-  expect Speaker.say.calls.last()?.args.words == ""
+  expect last_spoken() == ""
 }
 
 test "the arrow keys in a dialog don't move the pieces behind it" {

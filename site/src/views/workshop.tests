@@ -1,7 +1,7 @@
 // Where the focus is after a move.
 import test_tabs { BrowserTab, css, open_tab, wait }
 import ../helpers {
-  NoSight, QuietSpeaker, any_key, click_the_edge_below_puffin, line_up_a_fit, press_keys, said,
+  NoSight, QuietSpeaker, any_key, click_the_edge_below_puffin, line_up_a_fit, press_keys,
   saved_game, start_first_puzzle,
 }
 import ../play/sight { Sight }
