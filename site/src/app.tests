@@ -1,7 +1,7 @@
 import test_tabs { css, open_tab, wait }
 import ./helpers {
-  NoSight, QuietSpeaker, heard, last_score, open_small_puzzle, press_keys, progress, said,
-  saved_game, start_first_puzzle, start_puzzle, store_game,
+  NoSight, QuietSpeaker, heard, join_until, last_score, line_up_robin, open_small_puzzle,
+  press_keys, progress, said, saved_game, start_first_puzzle, start_puzzle, store_game,
 }
 import ./play/sight { Sight }
 import ./rules/game { Game }
@@ -32,7 +32,7 @@ test "a try is heard first, and its verdict comes when it's over" {
 
 test "a fit is smooth, joins the piece and plays its phrase" {
   tab = open_small_puzzle()
-  press_keys(tab, "left up t")
+  press_keys(tab, "{line_up_robin} t")
   expect last_score().size == 5 and not last_score().any(beat => beat.is_rough())
   expect tab.count(css(".piece")) == 1
   wait(2s)
@@ -52,7 +52,7 @@ test "moving on during a miss still counts it, and says so" {
 
 test "a key during a fit makes the join, and isn't passed on to the next piece" {
   tab = open_small_puzzle()
-  press_keys(tab, "left up t {each("up", "t", "escape", "k")}")
+  press_keys(tab, "{line_up_robin} t {each("up", "t", "escape", "k")}")
   wait(5s)
   expect said(tab).starts_with("Joined! Robin")
   tab.press("w")
@@ -62,7 +62,7 @@ test "a key during a fit makes the join, and isn't passed on to the next piece" 
 
 test "E and Shift+E go round the open edges in opposite directions" {
   tab = start_puzzle("nine-gentle-1")
-  while tab.count(css(".piece")) < 2 { press_keys(tab, "h up t escape") }
+  join_until(tab, 2)
   for (key, place) in [
     ("e", "row 2, column 2."), ("e", "row 2, column 1."), ("shift+e", "row 2, column 2."),
   ] {
@@ -109,7 +109,7 @@ test "a key acts on the newest save, even if this tab hasn't heard of it" {
 
 test "a try isn't counted in a puzzle that another tab has just started" {
   tab = open_small_puzzle()
-  press_keys(tab, "left up")
+  press_keys(tab, line_up_robin)
   var other = Game(linked_puzzle("nine-keen-1"))
   other.pick_up(1)
   while other.pair() != saved_game(tab).pair() { other.turn(:forward) }
@@ -165,7 +165,7 @@ test "after a miss, a finger feels each gap and collision, until the piece is tu
 
 test "two tabs that try the same fit at once make one join" {
   tab = open_small_puzzle()
-  press_keys(tab, "left up")
+  press_keys(tab, line_up_robin)
   other = open_tab("/")
   tab.press("t")
   other.press("t")

@@ -1,7 +1,10 @@
-// What the page's tests share. They play the small puzzle of rules/puzzle.tests:
+// What the page's tests share. Most of them play one of two puzzles of four pieces.
 //
-//     Wren  Robin     Wren starts on the board. Robin joins it by edge 2, and then Dove by edge 4,
-//     Dove  Lark      and then Lark by edge 4.
+//     Wren    Robin       open_small_puzzle opens this one, which rules/puzzle.tests cuts by hand.
+//     Dove    Lark        Its box has Dove, Lark and Robin, in that order.
+//
+//     Puffin  Magpie      start_first_puzzle starts this one, which is Gentle no. 1.
+//     Oriole  Cardinal    Its box has Cardinal, Magpie and Oriole, in that order.
 import json
 import test_tabs { BrowserTab, css, open_blank_tab, open_tab, wait }
 import ./play/keys { commands }
@@ -11,6 +14,22 @@ import ./rules/puzzle { small_puzzle }
 import ./sound/preferences { Narration }
 import ./sound/score { Score }
 import ./sound/speaker { Speaker }
+
+// Keys that leave the next fit in hand in Wren's puzzle, for T to join. Robin joins by edge 2, and
+// then Dove and Lark by edge 4.
+pub const line_up_robin = "left up"
+pub const line_up_dove = "down"
+const line_up_lark = "down"
+
+// The same for Puffin's. Magpie joins by edge 4, Oriole by edge 1, which comes to hand by itself,
+// and Cardinal by edge 3.
+pub const line_up_magpie = "right up up up"
+pub const line_up_cardinal = "up up"
+pub const line_up_the_last_join = "{line_up_magpie} t escape t escape {line_up_cardinal}"
+
+// In Puffin's puzzle, the first candidate is Cardinal's edge 4, and the second is Magpie's.
+pub const search_to_a_miss = "s"
+pub const search_to_magpie = "s s"
 
 pub const broken_link =
   "This link doesn't name a puzzle. Ask your friend for it again, or choose one here."
@@ -39,7 +58,6 @@ pub fn open_saved(game: Game, browser: Str = "tab") -> BrowserTab {
   tab
 }
 
-// Gentle no. 1, with Puffin on the board. Cardinal is in hand, and Magpie and Oriole come after it.
 pub fn start_first_puzzle() -> BrowserTab { start_puzzle("four-gentle-1") }
 
 // Tabs share their save, unless they're given different browsers.
@@ -94,9 +112,9 @@ pub fn heard() -> List<Int> {
 // What the page's voice is saying, or has finished saying without being cut off.
 pub fn last_spoken() -> Text { Speaker.say.calls.last()?.args.words else "" }
 
-pub fn play_to_the_end(tab: BrowserTab) {
-  for keys in ["left up t", "down t", "down t"] {
-    press_keys(tab, keys)
+pub fn finish_small_puzzle(tab: BrowserTab) {
+  for keys in [line_up_robin, line_up_dove, line_up_lark] {
+    press_keys(tab, "{keys} t")
     wait(2s)
   }
 }
@@ -108,6 +126,11 @@ pub fn saved_game(tab: BrowserTab) -> Game {
 // Saves a game as another tab would. Word of that can be slow to reach this one.
 pub fn store_game(tab: BrowserTab, game: Game, is_heard: Bool = true) {
   tab.store(:local, "game", json.encode(game), is_heard: is_heard)
+}
+
+// Takes a hint, turns the piece and tries it, until that many pieces are on the board.
+pub fn join_until(tab: BrowserTab, pieces: Int) {
+  while tab.count(css(".piece")) < pieces { press_keys(tab, "h up t escape") }
 }
 
 // Takes hints and turns the piece until the next try will fit, unless the puzzle is complete.

@@ -1,7 +1,8 @@
 import test_tabs { BrowserTab, css, open_tab, wait }
 import ../helpers {
   NoSight, QuietSpeaker, answer_to, any_key, heard, last_score, last_spoken, line_up_a_fit,
-  press_keys, progress, said, saved_game, start_first_puzzle, start_puzzle, start_with, store_game,
+  line_up_cardinal, line_up_magpie, line_up_the_last_join, press_keys, progress, said, saved_game,
+  search_to_a_miss, search_to_magpie, start_first_puzzle, start_puzzle, start_with, store_game,
 }
 import ../sound/preferences { Narration }
 import ../sound/speaker { Speaker }
@@ -18,7 +19,7 @@ const magpie_joined =
 const try_time = 1500ms
 
 fn join_magpie(tab: BrowserTab) {
-  press_keys(tab, "right up up up t")
+  press_keys(tab, "{line_up_magpie} t")
   wait(try_time)
 }
 
@@ -58,7 +59,7 @@ test "a join's phrase waits for its message, and so does its bird" {
 
 test "the phrase waits just as long when a key has cut the try short" {
   tab = start_with(:screen_reader)
-  press_keys(tab, "right up up up t {each("escape", "t", "f", "up", "1", ".")}")
+  press_keys(tab, "{line_up_magpie} t {each("escape", "t", "f", "up", "1", ".")}")
   expect said(tab) == magpie_joined and silence_ms() == 5560
   wait(5559ms)
   expect not is_singing(tab)
@@ -68,7 +69,7 @@ test "the phrase waits just as long when a key has cut the try short" {
 
 test "Escape drops a phrase that's waiting, and the piece stays joined" {
   tab = start_with(:screen_reader)
-  press_keys(tab, "right up up up t escape")
+  press_keys(tab, "{line_up_magpie} t escape")
   wait(1s)
   tab.press("escape")
   wait(5s)
@@ -101,7 +102,7 @@ test "another tab's move drops a melody that's waiting, but its listening doesn'
 test "the finished tune waits for the last message" {
   tab = start_with(:screen_reader)
   join_magpie(tab)
-  for keys in ["t", "up up t"] {
+  for keys in ["t", "{line_up_cardinal} t"] {
     press_keys(tab, keys)
     wait(try_time)
   }
@@ -127,13 +128,13 @@ test "a step under a finger sounds at once, even as it's named" {
 
 test "a join is still read aloud when the help is opened during its try" {
   tab = start_with(:aloud)
-  press_keys(tab, "right up up up t ?")
+  press_keys(tab, "{line_up_magpie} t ?")
   expect last_spoken() == magpie_joined and heard().is_empty()
 }
 
 test "whichever key or button cuts a try short, its verdict is read aloud" {
   set_time_limit(120s)
-  (keys, opening) = each(("right up up up t", "Joined!"), ("t", "No fit"))
+  (keys, opening) = each(("{line_up_magpie} t", "Joined!"), ("t", "No fit"))
   tab = start_with(:aloud)
   press_keys(tab, keys)
   if each(true, false) {
@@ -155,7 +156,7 @@ fn begins_with(tab: BrowserTab, front: Str, words: Str) -> Bool {
 test "New puzzle during a try begins the first screen with its verdict, until the player leaves" {
   narration = each(Narration.screen_reader, :aloud)
   tab = start_with(narration)
-  press_keys(tab, "s s t")
+  press_keys(tab, "{search_to_magpie} t")
   tab.click("New puzzle")
   wait(15s)
   expect begins_with(tab, "main", magpie_joined) and heard().is_empty()
@@ -171,7 +172,7 @@ test "a dialog that's opened during a try begins with its verdict, and the next 
     each(("Help", "Close", css("#help-title")), ("Sound and speech", "Done", "Slow"))
   verdict = "No fit. Collides at steps 3 and 4. Gaps at steps 1 and 2."
   tab = start_first_puzzle()
-  press_keys(tab, "s t")
+  press_keys(tab, "{search_to_a_miss} t")
   tab.click(button)
   wait(try_time)
   expect begins_with(tab, "dialog", verdict)
@@ -183,7 +184,7 @@ test "a dialog that's opened during a try begins with its verdict, and the next 
 
 test "whichever button at the top cuts a try short, the whole verdict is shown and given to a screen reader" {
   set_time_limit(120s)
-  keys = each("t", "s s t", "right up up up t escape t escape up up t")
+  keys = each("t", "{search_to_magpie} t", "{line_up_the_last_join} t")
 
   // A friend hears the same try out.
   friend = start_puzzle("four-gentle-1", browser: "friend")
@@ -242,7 +243,7 @@ test "whatever is played, a melody waits just as long as the message that comes 
 test "Share during a try says the whole verdict first, and only once" {
   copied = "The link is copied. A friend who opens it gets the very same pieces."
   tab = start_first_puzzle()
-  press_keys(tab, "s t")
+  press_keys(tab, "{search_to_a_miss} t")
   tab.click("Share")
   expect said(tab) == "No fit. Collides at steps 3 and 4. Gaps at steps 1 and 2. {copied}"
   wait(try_time)
@@ -253,17 +254,18 @@ test "Share during a try says the whole verdict first, and only once" {
 
 test "a number key during a miss feels that step of the seam" {
   tab = start_first_puzzle()
-  expect answer_to(tab, "s t 3") == "No fit. Step 3, collision of 2."
+  expect answer_to(tab, "{search_to_a_miss} t 3") == "No fit. Step 3, collision of 2."
   expect answer_to(tab, ".") == "Step 4, collision of 6."
 }
 
 test "a number that's past the edge's end cuts a try short too" {
-  expect answer_to(start_first_puzzle(), "s t 9") == "No fit. These edges have 5 steps."
+  expect answer_to(start_first_puzzle(), "{search_to_a_miss} t 9")
+    == "No fit. These edges have 5 steps."
 }
 
 test "0 is no step, so a try goes on to its verdict" {
   tab = start_first_puzzle()
-  press_keys(tab, "s t")
+  press_keys(tab, "{search_to_a_miss} t")
   (words, plays) = (said(tab), Speaker.play.calls.size)
   expect answer_to(tab, "0") == words and Speaker.play.calls.size == plays
   wait(try_time)
@@ -298,7 +300,7 @@ test "a button at the top that finds its try dropped has no verdict to show" {
 
 test "a dialog over the first screen leaves the verdict on that screen, and doesn't repeat it" {
   tab = start_first_puzzle()
-  press_keys(tab, "s s t")
+  press_keys(tab, "{search_to_magpie} t")
   tab.click("New puzzle")
   tab.click("Help")
   expect not tab.has_text(css("dialog"), magpie_joined) and tab.is_focused(css("#help-title"))

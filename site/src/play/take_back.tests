@@ -2,7 +2,8 @@
 import test_tabs { BrowserTab, css, open_tab, wait }
 import ../helpers {
   NoSight, QuietSpeaker, answer_to, any_key, facing_edges, heard, last_score, line_up_a_fit,
-  press_keys, progress, said, saved_game, start_first_puzzle, start_puzzle, start_with, store_game,
+  press_keys, progress, said, saved_game, search_to_magpie, start_first_puzzle, start_puzzle,
+  start_with, store_game,
 }
 import ../rules/game { Game }
 import ../sound/speaker { Speaker }
@@ -117,7 +118,7 @@ test "U passes over the lamp, and reads out the heights while that's lit" {
 
 test "U goes back no further than the last join, and says so on the closing screen too" {
   tab = start_first_puzzle()
-  press_keys(tab, "s s t escape")
+  press_keys(tab, "{search_to_magpie} t escape")
   expect_nothing_to_take_back(tab)
   expect answer_to(tab, "up u") == "Taken back. Oriole, edge 1."
   expect_nothing_to_take_back(tab)

@@ -1,8 +1,8 @@
 // What's asked before one puzzle replaces another, and which puzzle the address names.
 import test_tabs { BrowserTab, css, open_tab, wait }
 import ../helpers {
-  NoSight, QuietSpeaker, broken_link, last_spoken, press_keys, progress, said, saved_game,
-  start_first_puzzle, start_puzzle, start_with, store_game,
+  NoSight, QuietSpeaker, broken_link, join_until, last_spoken, press_keys, progress, said,
+  saved_game, start_first_puzzle, start_puzzle, start_with, store_game,
 }
 import ../rules/game { Game, join_one }
 import ../rules/grid { Grid }
@@ -53,7 +53,7 @@ test "a yes about one puzzle doesn't give up another that was begun while the qu
   follow_link(tab, "six-keen-2")
   other = start_puzzle("sixteen-keen-2")
   other.click("Start the new one")
-  while other.count(css(".piece")) < 4 { press_keys(other, "h up t escape") }
+  join_until(other, 4)
   tab.click("Start the new one")
   expect progress(other) == "4 of 16 pieces · 7 tries and 3 hints"
 }

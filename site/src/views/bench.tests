@@ -1,7 +1,7 @@
 import test_tabs { BrowserTab, css, wait }
 import ../helpers {
-  NoSight, QuietSpeaker, answer_to, facing_edges, heard, open_small_puzzle, press_keys, progress,
-  said, start_first_puzzle,
+  NoSight, QuietSpeaker, answer_to, facing_edges, heard, line_up_robin, open_small_puzzle,
+  press_keys, progress, said, start_first_puzzle,
 }
 import ../play/sight { Sight }
 import ../sound/speaker { Speaker }
@@ -77,7 +77,7 @@ test "the lamp gives the same heights to the eye and in words, and the score rem
   expect said(tab)
     == "The lamp is lit. Open edge: Heights −1, 0, 2, 4, 1. In hand: Heights −3, 0, 4, −2, −4."
   expect tab.texts(css(".stud.open")) == ["−1", "0", "2", "4", "1"]
-  press_keys(tab, "left up")
+  press_keys(tab, line_up_robin)
   expect said(tab) == "Robin, edge 2. Heights 1, 0, −2, −4, −1."
   expect tab.texts(css(".stud.held")) == ["1", "0", "−2", "−4", "−1"]
   levels =

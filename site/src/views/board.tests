@@ -1,5 +1,7 @@
 import test_tabs { BrowserTab, css, wait }
-import ../helpers { NoSight, QuietSpeaker, open_saved, open_small_puzzle, press_keys, said }
+import ../helpers {
+  NoSight, QuietSpeaker, line_up_robin, open_saved, open_small_puzzle, press_keys, said,
+}
 import ../play/sight { Sight }
 import ../rules/game { Game }
 import ../rules/puzzle { recut_small_puzzle, small_puzzle }
@@ -21,7 +23,7 @@ test "the gold ribbon is on the open edge, and a click on another ribbon chooses
 
 test "a joined piece is drawn in its place, with only the joined edge's shape" {
   tab = open_small_puzzle()
-  press_keys(tab, "left up t escape")
+  press_keys(tab, "{line_up_robin} t escape")
   expect tab.name_of(css(".board")) == "The board, with 2 of 4 pieces in place"
   outline = tab.attribute(css("#placed-pieces path:last-child"), "d") else ""
   expect outline.starts_with("M 100.0 0.0")
@@ -59,10 +61,10 @@ test "until the lamp is lit, two puzzles that differ in their unjoined shapes lo
 
   // The first keys line up a fit in one puzzle, and a straight edge in the other.
   (keys, is_joined) = each(
-    ("left up b", false),
+    ("{line_up_robin} b", false),
     ("right up k n e h j 2 . w d", false),
-    ("left up t escape e down", true),
-    ("left up t escape s x shift+s x left w shift+x a", true),
+    ("{line_up_robin} t escape e down", true),
+    ("{line_up_robin} t escape s x shift+s x left w shift+x a", true),
   )
   var views = List<List<Text>>(), lit_outlines = List<Text?>()
   for index, puzzle in [small_puzzle(), recut_small_puzzle(keeps_first_seam: is_joined)] {

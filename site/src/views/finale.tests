@@ -1,7 +1,7 @@
 import test_tabs { BrowserTab, css, wait }
 import ../helpers {
-  NoSight, QuietSpeaker, answer_to, last_score, open_small_puzzle, play_to_the_end, press_keys,
-  said, start_first_puzzle,
+  NoSight, QuietSpeaker, answer_to, finish_small_puzzle, last_score, line_up_cardinal, line_up_dove,
+  line_up_robin, line_up_the_last_join, open_small_puzzle, press_keys, said, start_first_puzzle,
 }
 import ../play/sight { Sight }
 import ../sound/speaker { Speaker }
@@ -24,7 +24,7 @@ test "a join writes its phrase on the staff, and its bird sings it" {
   tab.press("m")
   expect said(tab) == "There's no tune yet. Each join adds a phrase."
     and tab.count(css(".note")) == 0
-  press_keys(tab, "left up t")
+  press_keys(tab, "{line_up_robin} t")
   wait(1600ms)
   expect note_levels(tab) == ["21", "26", "36", "46", "31"] and tab.count(css(".note")) == 5
   expect tab.count(css(".singing")) == 1 and tab.count(css(".note.sounding")) == 1
@@ -37,7 +37,7 @@ test "a join writes its phrase on the staff, and its bird sings it" {
 
 test "the last join plays the whole tune" {
   tab = open_small_puzzle()
-  play_to_the_end(tab)
+  finish_small_puzzle(tab)
   expect said(tab).ends_with("The puzzle is complete, in 3 tries.")
   expect melody() == [71, 69, 64, 59, 67, 76, 76, 64, 76, 71, 59, 69, 79, 74, 59, 69, 76, 67]
   expect tab.is_visible("You joined 4 pieces in 3 tries. Not one try missed.")
@@ -52,7 +52,7 @@ test "the last join plays the whole tune" {
 test "a miss is counted at the end, and a stray key doesn't cut off the tune" {
   tab = open_small_puzzle()
   press_keys(tab, "t escape")
-  play_to_the_end(tab)
+  finish_small_puzzle(tab)
   press_keys(tab, "t up right k n e h f j b 1 . ,")
   expect melody().size == 18
   wait(5s)
@@ -61,13 +61,13 @@ test "a miss is counted at the end, and a stray key doesn't cut off the tune" {
 
 test "a later join plays its own phrase" {
   tab = open_small_puzzle()
-  press_keys(tab, "left up t escape down t escape")
+  press_keys(tab, "{line_up_robin} t escape {line_up_dove} t escape")
   expect melody() == [76, 64, 76, 71, 59, 69]
 }
 
 test "a finished puzzle's greeting names the key and the button, and both play its whole tune" {
   tab = start_first_puzzle()
-  press_keys(tab, "right up up up t escape t escape up up t escape")
+  press_keys(tab, "{line_up_the_last_join} t escape")
   tune = melody()
   tab.click("Stop")
   tab.reload()
@@ -80,7 +80,7 @@ test "a finished puzzle's greeting names the key and the button, and both play i
 
 test "the closing screen and W count a hint and the lamp, and D names every bird" {
   tab = start_first_puzzle()
-  press_keys(tab, "l l h up up up t escape t escape up up t escape")
+  press_keys(tab, "l l h up up up t escape t escape {line_up_cardinal} t escape")
   expect tab.is_visible(
     "You joined 4 pieces in 3 tries and 1 hint, with the lamp. Not one try missed."
   )

@@ -1,7 +1,7 @@
 import test_tabs { BrowserTab, css, open_blank_tab, open_tab, wait }
 import ../helpers {
-  NoSight, QuietSpeaker, broken_link, heard, open_small_puzzle, play_to_the_end, press_keys,
-  progress, said, saved_game, start_first_puzzle, start_puzzle,
+  NoSight, QuietSpeaker, broken_link, finish_small_puzzle, heard, line_up_robin, open_small_puzzle,
+  press_keys, progress, said, saved_game, start_first_puzzle, start_puzzle,
 }
 import ../play/sight { Sight }
 import ../rules/grid { Grid }
@@ -67,7 +67,7 @@ test "a link opens the very pieces that the maker's tests pin" {
 
 test "a link doesn't replace a puzzle that's under way without asking" {
   tab = open_small_puzzle()
-  press_keys(tab, "left up t escape")
+  press_keys(tab, "{line_up_robin} t escape")
   tab.visit("/?puzzle=sixteen-virtuoso-999")
   expect tab.is_visible("This link is for Virtuoso no. 999, 16 pieces.")
   tab.click("Start listening")
@@ -83,7 +83,7 @@ test "a link doesn't replace a puzzle that's under way without asking" {
 
 test "leaving in the middle of a try settles it, and the keys rest until the player is back" {
   tab = open_small_puzzle()
-  press_keys(tab, "left up t")
+  press_keys(tab, "{line_up_robin} t")
   tab.click("New puzzle")
   expect heard().is_empty()
   press_keys(tab, "t k")
@@ -94,7 +94,7 @@ test "leaving in the middle of a try settles it, and the keys rest until the pla
 
 test "a finished puzzle makes way for another without a question" {
   tab = open_small_puzzle()
-  play_to_the_end(tab)
+  finish_small_puzzle(tab)
   tab.click("Choose another")
   tab.click("Start listening")
   expect progress(tab) == "1 of 4 pieces · 0 tries"

@@ -1,8 +1,8 @@
 // Where the focus is after a move.
 import test_tabs { BrowserTab, css, open_tab, wait }
 import ../helpers {
-  NoSight, QuietSpeaker, any_key, click_the_edge_below_puffin, line_up_a_fit, press_keys,
-  saved_game, start_first_puzzle,
+  NoSight, QuietSpeaker, any_key, click_the_edge_below_puffin, line_up_a_fit, line_up_the_last_join,
+  press_keys, saved_game, start_first_puzzle,
 }
 import ../play/sight { Sight }
 import ../sound/speaker { Speaker }
@@ -23,7 +23,7 @@ fn is_on_closing_heading(tab: BrowserTab) -> Bool { tab.is_focused(css(".finale 
 // Cardinal is the last piece, and the next try joins it.
 fn reach_the_last_try() -> BrowserTab {
   tab = start_first_puzzle()
-  press_keys(tab, "right up up up t escape t escape up up")
+  press_keys(tab, line_up_the_last_join)
   tab
 }
 
