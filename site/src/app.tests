@@ -1,6 +1,6 @@
 import test_tabs { css, open_tab, wait }
 import ./helpers {
-  NoSight, QuietSpeaker, heard, join_until, last_score, line_up_robin, open_small_puzzle,
+  NoSight, QuietSpeaker, Step, heard, join_until, last_score, line_up_robin, open_small_puzzle,
   press_keys, progress, said, saved_game, start_first_puzzle, start_puzzle, store_game,
 }
 import ./play/sight { Sight }

@@ -150,6 +150,36 @@ pub fn any_key(number: u8) -> Text {
   names[Int(number) % names.size]
 }
 
+// A generated step of play. A try lasts 1,500 ms in a gentle puzzle, and at most 2,700.
+pub type Step = press(u8) | try_a_fit | try_as_it_is | pause(Pause)
+
+pub table Pause | ms: Int {
+  within_a_try  | 400
+  past_a_try    | 1500
+  past_any_try  | 3000
+  past_a_phrase | 15000
+}
+
+// What a step's key or pause led to, leaving out the keys that lined up a fit.
+pub data Response { has_played: Bool, has_new_words: Bool }
+
+// If the step opens the help, this closes it again, by its button unless `by_escape` is set.
+pub fn play_step(tab: BrowserTab, step: Step, by_escape: Bool = false) -> ignorable Response {
+  if step == :try_a_fit { line_up_a_fit(tab) }
+  (words, plays) = (said(tab), Speaker.play.calls.size)
+  match step {
+    :press(number) => tab.press(any_key(number))
+    :try_a_fit | :try_as_it_is => tab.press("t")
+    :pause(pause) => wait(Duration.from_ms(pause.ms))
+  }
+
+  if tab.count(css("dialog")) > 0 {
+    if by_escape { tab.press("escape") } else { tab.click("Close") }
+  }
+
+  Response { has_played: Speaker.play.calls.size > plays, has_new_words: said(tab) != words }
+}
+
 pub fn click_the_edge_below_puffin(tab: BrowserTab) {
   tab.point_at(css(".board"), 50.0, 100.0)
   tab.pointer_down()

@@ -1,7 +1,7 @@
 // The rules are proved of their own functions. These check that the keys hand them the right game.
-import test_tabs { css, wait }
+import test_tabs { wait }
 import ../helpers {
-  NoSight, QuietSpeaker, any_key, facing_edges, last_score, line_up_a_fit, progress, saved_game,
+  NoSight, QuietSpeaker, Step, facing_edges, last_score, play_step, progress, saved_game,
   start_puzzle,
 }
 import ../rules/game { Game }
@@ -69,7 +69,6 @@ fn expect_steps_of_the_bench(score: Score, game: Game) {
 
 fn is_a_try(score: Score) -> Bool { score.size > 1 and score[0].spot == :step(:together, 0) }
 
-type Step = press(u8) | try_a_fit | try_as_it_is | pause
 type Steps = List<Step> where it.size <= 12
 
 test "whatever is played, it's the edges on the bench that sound, and each pair that's tried counts once" (
@@ -79,16 +78,7 @@ test "whatever is played, it's the edges on the bench that sound, and each pair 
   tab = start_puzzle("four-{difficulty.name}-1")
   var tried = Set<List<Text>>()
   for step in steps {
-    if step == :try_a_fit { line_up_a_fit(tab) }
-    plays = Speaker.play.calls.size
-    match step {
-      :press(number) => tab.press(any_key(number))
-      :try_a_fit | :try_as_it_is => tab.press("t")
-      :pause => wait(3s)
-    }
-
-    if tab.count(css("dialog")) > 0 { tab.click("Close") }
-    if Speaker.play.calls.size == plays { continue }
+    if not play_step(tab, step).has_played { continue }
     expect_steps_of_the_bench(last_score(), saved_game(tab))
     if is_a_try(last_score()) { tried.add(facing_edges(tab)) }
   }

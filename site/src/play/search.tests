@@ -1,7 +1,7 @@
 // The search, as a player meets it at the bench.
 import test_tabs { BrowserTab, css, open_blank_tab, open_tab, wait }
 import ../helpers {
-  NoSight, QuietSpeaker, answer_to, heard, last_score, press_keys, progress, said, saved_game,
+  NoSight, QuietSpeaker, Step, answer_to, heard, last_score, press_keys, progress, said, saved_game,
   start_first_puzzle, start_puzzle, start_with, store_game,
 }
 import ../sound/speaker { Speaker }

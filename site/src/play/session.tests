@@ -1,7 +1,7 @@
 import test_tabs { BrowserTab, css, open_tab, wait }
 import ../helpers {
-  NoSight, QuietSpeaker, answer_to, any_key, heard, last_score, last_spoken, line_up_a_fit,
-  line_up_cardinal, line_up_magpie, line_up_the_last_join, press_keys, progress, said, saved_game,
+  NoSight, QuietSpeaker, Step, answer_to, heard, last_score, last_spoken, line_up_cardinal,
+  line_up_magpie, line_up_the_last_join, play_step, press_keys, progress, said, saved_game,
   search_to_a_miss, search_to_magpie, start_first_puzzle, start_puzzle, start_with, store_game,
 }
 import ../sound/preferences { Narration }
@@ -202,14 +202,7 @@ test "whichever button at the top cuts a try short, the whole verdict is shown a
   expect status.starts_with(verdict) or begins_with(tab, front, verdict)
 }
 
-type Step = press(u8) | try_a_fit | try_as_it_is | pause(Pause)
 type Steps = List<Step> where it.size <= 20
-
-table Pause     | ms: Int {
-  within_a_try  | 400
-  past_a_try    | 1500
-  past_a_phrase | 15000
-}
 
 test "whatever is played, a melody waits just as long as the message that comes with it" (
   narration: Narration,
@@ -217,20 +210,12 @@ test "whatever is played, a melody waits just as long as the message that comes 
 ) {
   tab = start_with(narration)
   for step in steps {
-    if step == :try_a_fit { line_up_a_fit(tab) }
-    (last_words, plays) = (said(tab), Speaker.play.calls.size)
-    match step {
-      :press(number) => tab.press(any_key(number))
-      :try_a_fit | :try_as_it_is => tab.press("t")
-      :pause(pause) => wait(Duration.from_ms(pause.ms))
-    }
-
-    if tab.count(css("dialog")) > 0 { tab.click("Close") }
-    if Speaker.play.calls.size == plays or heard().is_empty() { continue }
+    response = play_step(tab, step)
+    if not response.has_played or heard().is_empty() { continue }
     speech_ms = said(tab).char_count() * narration.ms_per_letter
     if heard().size == 1 {
       expect silence_ms() == 0
-    } else if said(tab) != last_words {
+    } else if response.has_new_words {
       expect silence_ms() == speech_ms
       if narration == :aloud { expect last_spoken() == said(tab) }
     } else {

@@ -1,7 +1,7 @@
 // Where the focus is after a move.
 import test_tabs { BrowserTab, css, open_tab, wait }
 import ../helpers {
-  NoSight, QuietSpeaker, any_key, click_the_edge_below_puffin, line_up_a_fit, line_up_the_last_join,
+  NoSight, QuietSpeaker, Step, click_the_edge_below_puffin, line_up_the_last_join, play_step,
   press_keys, saved_game, start_first_puzzle,
 }
 import ../play/sight { Sight }
@@ -105,38 +105,42 @@ fn target_of(place: Place) -> Text {
   }
 }
 
-type Step = go_to(Place) | press(u8) | keep | try_a_fit | pause | keep_in_other_tab
-type Steps = List<Step> where it.size <= 20
+// The focus belongs on `target`, until that's gone from the page. Returns where it belongs now.
+fn expect_focus(tab: BrowserTab, target: Str) -> Text {
+  var heir: Text = target
+  if tab.count(target) == 0 {
+    heir = css(if saved_game(tab).is_complete() { ".finale h2" } else { "#bench" })
+  }
+
+  expect tab.is_focused(heir)
+  heir
+}
+
+// What may come before a step: the focus is moved, or a piece that could have it.
+type Shift = go_to(Place) | keep | keep_in_other_tab
+type Rounds = List<(Shift?, Step?)> where it.size <= 20
 
 test "whatever is played, the focus stays on a thing for as long as that's on the page" (
   first: Place,
-  steps: Steps,
+  rounds: Rounds,
 ) {
   tab = start_first_puzzle()
   other = open_tab("/")
   var target = target_of(first)
   tab.focus(target)
-  for step in steps {
-    match step {
-      :go_to(place) => if tab.count(target_of(place)) > 0 {
+  for (shift, step) in rounds {
+    match shift {
+      some(:go_to(place)) => if tab.count(target_of(place)) > 0 {
         target = target_of(place)
         tab.focus(target)
       }
-      :press(number) => tab.press(any_key(number))
-      :keep => tab.press("k")
-      :try_a_fit => {
-        line_up_a_fit(tab)
-        tab.press("t")
-      }
-      :pause => wait(2s)
-      :keep_in_other_tab => other.press("k")
+      some(:keep) => tab.press("k")
+      some(:keep_in_other_tab) => other.press("k")
+      none => {}
     }
 
-    if tab.count(css("dialog")) > 0 { tab.press("escape") }
-    if tab.count(target) == 0 {
-      target = css(if saved_game(tab).is_complete() { ".finale h2" } else { "#bench" })
-    }
-
-    expect tab.is_focused(target)
+    target = expect_focus(tab, target)
+    if step is some(played) { play_step(tab, played, by_escape: true) }
+    target = expect_focus(tab, target)
   }
 }
