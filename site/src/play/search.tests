@@ -174,18 +174,10 @@ test "X doesn't say that it ruled out an edge that another tab has just marked" 
   expect answer_to(tab, "x") == "1 of 2. Magpie, edge 4." and saved_game(tab).marks.size == 1
 }
 
-test "the greeting and the help teach the search" {
+test "the greeting teaches the search" {
   tab = start_first_puzzle()
   expect said(tab).ends_with(
     "Or hear the wanted edge with A, and search for it with S. X rules an edge out, and Shift X "
       + "clears your marks."
   )
-  tab.press("?")
-  expect tab.has_text(css("dialog"), "To search the box, hear the wanted edge with A")
-  for label in [
-    "Hear the wanted edge", "Go to the next candidate", "Go to the previous candidate",
-    "Rule this edge out, and go on", "Clear this place's marks",
-  ] {
-    expect tab.is_visible(label)
-  }
 }

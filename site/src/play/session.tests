@@ -1,9 +1,5 @@
 import test_tabs { BrowserTab, css, open_tab, wait }
-import ../helpers {
-  NoSight, QuietSpeaker, Step, answer_to, heard, last_score, last_spoken, line_up_cardinal,
-  line_up_magpie, line_up_the_last_join, play_step, press_keys, progress, said, saved_game,
-  search_to_a_miss, search_to_magpie, start_first_puzzle, start_puzzle, start_with, store_game,
-}
+import ../helpers { NoSight, QuietSpeaker, Step, answer_to, heard, last_score, last_spoken, line_up_cardinal, line_up_magpie, line_up_the_last_join, play_step, press_keys, progress, said, saved_game, search_to_a_miss, search_to_magpie, start_first_puzzle, start_puzzle, start_with, store_game }
 import ../sound/preferences { Narration }
 import ../sound/speaker { Speaker }
 import ./keys { commands }

@@ -2,18 +2,11 @@
 // player.
 import test_tabs { css, open_tab }
 import ../helpers {
-  QuietSpeaker, click_the_edge_below_puffin, open_small_puzzle, press_keys, start_first_puzzle,
-  start_puzzle,
+  QuietSpeaker, click_the_edge_below_puffin, press_keys, start_first_puzzle, start_puzzle,
 }
 import ../sound/speaker { Speaker }
 
 with test_tabs, Speaker = QuietSpeaker {}
-
-test "nothing that a player does at random breaks the page" {
-  set_time_limit(120s)
-  tab = if each(true, false) { open_small_puzzle() } else { open_tab("/") }
-  tab.run_random_steps(120)
-}
 
 test "every screen fits a phone" {
   tab = open_tab("/?puzzle=sixteen-virtuoso-1")

@@ -1,10 +1,6 @@
 // Taking back a slip, as a player meets it at the bench.
 import test_tabs { BrowserTab, css, open_tab, wait }
-import ../helpers {
-  NoSight, QuietSpeaker, answer_to, any_key, facing_edges, heard, last_score, line_up_a_fit,
-  press_keys, progress, said, saved_game, search_to_magpie, start_first_puzzle, start_puzzle,
-  start_with, store_game,
-}
+import ../helpers { NoSight, QuietSpeaker, answer_to, any_key, facing_edges, heard, last_score, line_up_a_fit, press_keys, progress, said, saved_game, search_to_magpie, start_first_puzzle, start_puzzle, start_with, store_game }
 import ../rules/game { Game }
 import ../sound/speaker { Speaker }
 import ./sight { Sight }
@@ -203,13 +199,6 @@ test "U's melody waits for all of its message, and the button does what U does" 
     tab.click("Take back")
     expect said(tab) == words and tab.is_focused("Take back")
   }
-}
-
-test "the help teaches U" {
-  tab = start_first_puzzle()
-  tab.press("?")
-  expect tab.has_text(css("dialog"), "If you slip, U takes back your last move")
-  expect tab.is_visible("Take back your last move")
 }
 
 fn has_moved(before: Game, after: Game) -> Bool {

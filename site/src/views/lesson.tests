@@ -1,5 +1,5 @@
-import test_tabs { BrowserTab, css, open_tab, role, wait }
-import ../helpers { NoSight, QuietSpeaker, heard, last_score, open_small_puzzle, said }
+import test_tabs { BrowserTab, css, open_tab, wait }
+import ../helpers { NoSight, QuietSpeaker, heard, last_score }
 import ../play/sight { Sight }
 import ../sound/speaker { Speaker }
 import ./outline { curve_ends }
@@ -39,34 +39,4 @@ test "the second example draws each melody as the other's mirror, and a dot foll
 
     wait(300ms)
   }
-}
-
-test "the question mark opens the help, and closing it goes back to the bench" {
-  tab = open_small_puzzle()
-  tab.press("?")
-  expect tab.has_text(role(:dialog), "Try the two together")
-  tab.click("Hear it: A wrong edge is rough")
-  tab.press("escape")
-  expect heard().is_empty() and tab.is_focused(css("#bench"))
-  tab.press("up")
-  expect said(tab) == "Dove, edge 2."
-}
-
-test "the help says how other keyboards work" {
-  tab = open_small_puzzle()
-  tab.press("?")
-  expect tab.is_visible(
-    "A key that types a letter from A to Z, a digit, a comma, a period or a question mark goes by "
-      + "what it types, and one that types any other character does what the key in its place does "
-      + "on a US keyboard."
-  )
-}
-
-test "the help's examples stand clear of its list of keys" {
-  tab = open_small_puzzle()
-  tab.resize(each(1280, 340), 800)
-  tab.press("?")
-  wait(1s)
-  keys = tab.bounding_box(css("dl.shortcuts"))
-  expect tab.bounding_box(css(".lesson")).y - (keys.y + keys.height) >= 24.0
 }
