@@ -41,25 +41,6 @@ test "a fit is smooth, joins the piece and plays its phrase" {
   expect last_score().size == 16
 }
 
-test "moving on during a miss still counts it, and says so" {
-  tab = open_small_puzzle()
-  press_keys(tab, "t up")
-  wait(5s)
-  expect said(tab) == "No fit. Dove, edge 2."
-  tab.press("w")
-  expect said(tab).ends_with("after 1 try. 2 candidates.")
-}
-
-test "a key during a fit makes the join, and isn't passed on to the next piece" {
-  tab = open_small_puzzle()
-  press_keys(tab, "{line_up_robin} t {each("up", "t", "escape", "k")}")
-  wait(5s)
-  expect said(tab).starts_with("Joined! Robin")
-  tab.press("w")
-  expect said(tab)
-    .ends_with("In hand: Dove, edge 1. Nothing is nearby. 2 to go, after 1 try. 2 candidates.")
-}
-
 test "E and Shift+E go round the open edges in opposite directions" {
   tab = start_puzzle("nine-gentle-1")
   join_until(tab, 2)

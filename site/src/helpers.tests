@@ -31,6 +31,13 @@ pub const line_up_the_last_join = "{line_up_magpie} t escape t escape {line_up_c
 pub const search_to_a_miss = "s"
 pub const search_to_magpie = "s s"
 
+pub const magpie_joined =
+  "Joined! Magpie lands in row 1, column 2. It's black and white, with a long tail. 2 to go. "
+    + "Open edge: Below Puffin. In hand: Oriole, edge 1."
+
+// A try of five steps takes this long.
+pub const try_time = 1500ms
+
 pub const broken_link =
   "This link doesn't name a puzzle. Ask your friend for it again, or choose one here."
 

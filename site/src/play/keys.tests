@@ -1,6 +1,9 @@
 // The rules are proved of their own functions. These check that the keys hand them the right game.
 import test_tabs { wait }
-import ../helpers { NoSight, QuietSpeaker, Step, facing_edges, last_score, play_step, progress, saved_game, start_puzzle }
+import ../helpers {
+  NoSight, QuietSpeaker, Step, facing_edges, last_score, play_step, progress, saved_game,
+  start_puzzle,
+}
 import ../rules/game { Game }
 import ../rules/recipe { Difficulty }
 import ../sound/score { Score }

@@ -1,6 +1,10 @@
 // Taking back a slip, as a player meets it at the bench.
 import test_tabs { BrowserTab, css, open_tab, wait }
-import ../helpers { NoSight, QuietSpeaker, answer_to, any_key, facing_edges, heard, last_score, line_up_a_fit, press_keys, progress, said, saved_game, search_to_magpie, start_first_puzzle, start_puzzle, start_with, store_game }
+import ../helpers {
+  NoSight, QuietSpeaker, answer_to, any_key, facing_edges, heard, last_score, line_up_a_fit,
+  press_keys, progress, said, saved_game, search_to_magpie, start_first_puzzle, start_puzzle,
+  start_with, store_game,
+}
 import ../rules/game { Game }
 import ../sound/speaker { Speaker }
 import ./sight { Sight }

@@ -1,6 +1,9 @@
 // What's asked before one puzzle replaces another, and which puzzle the address names.
 import test_tabs { BrowserTab, css, open_tab, wait }
-import ../helpers { NoSight, QuietSpeaker, broken_link, join_until, last_spoken, press_keys, progress, said, saved_game, start_first_puzzle, start_puzzle, start_with, store_game }
+import ../helpers {
+  NoSight, QuietSpeaker, broken_link, join_until, last_spoken, press_keys, progress, said,
+  saved_game, start_first_puzzle, start_puzzle, start_with, store_game,
+}
 import ../rules/game { Game, join_one }
 import ../rules/grid { Grid }
 import ../rules/maker { linked_puzzle }

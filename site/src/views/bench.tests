@@ -1,5 +1,8 @@
 import test_tabs { BrowserTab, css, wait }
-import ../helpers { NoSight, QuietSpeaker, Step, answer_to, facing_edges, heard, line_up_robin, open_small_puzzle, press_keys, progress, said, start_first_puzzle }
+import ../helpers {
+  NoSight, QuietSpeaker, Step, answer_to, facing_edges, heard, line_up_robin, open_small_puzzle,
+  press_keys, progress, said, start_first_puzzle,
+}
 import ../play/sight { Sight }
 import ../sound/speaker { Speaker }
 import ./outline { curve_ends }

@@ -1,5 +1,7 @@
 import test_tabs { BrowserTab, css, wait }
-import ../helpers { NoSight, QuietSpeaker, line_up_robin, open_saved, open_small_puzzle, press_keys, said }
+import ../helpers {
+  NoSight, QuietSpeaker, line_up_robin, open_saved, open_small_puzzle, press_keys, said,
+}
 import ../play/sight { Sight }
 import ../rules/game { Game }
 import ../rules/puzzle { recut_small_puzzle, small_puzzle }

@@ -1,5 +1,8 @@
 import test_tabs { BrowserTab, css, wait }
-import ../helpers { NoSight, QuietSpeaker, answer_to, finish_small_puzzle, last_score, line_up_cardinal, line_up_dove, line_up_robin, line_up_the_last_join, open_small_puzzle, press_keys, said, start_first_puzzle }
+import ../helpers {
+  NoSight, QuietSpeaker, answer_to, finish_small_puzzle, last_score, line_up_cardinal, line_up_dove,
+  line_up_robin, line_up_the_last_join, open_small_puzzle, press_keys, said, start_first_puzzle,
+}
 import ../play/sight { Sight }
 import ../sound/speaker { Speaker }
 

@@ -1,5 +1,8 @@
 import test_tabs { BrowserTab, css, open_blank_tab, open_tab, wait }
-import ../helpers { NoSight, QuietSpeaker, broken_link, finish_small_puzzle, heard, line_up_robin, open_small_puzzle, press_keys, progress, said, saved_game, start_first_puzzle, start_puzzle }
+import ../helpers {
+  NoSight, QuietSpeaker, broken_link, finish_small_puzzle, heard, line_up_robin, open_small_puzzle,
+  press_keys, progress, said, saved_game, start_first_puzzle, start_puzzle,
+}
 import ../play/sight { Sight }
 import ../rules/grid { Grid }
 import ../rules/maker { linked_puzzle }

@@ -1,5 +1,8 @@
 import test_tabs { css, wait }
-import ../helpers { NoSight, QuietSpeaker, choose_setting, heard, last_score, last_spoken, open_small_puzzle, press_keys, said, start_first_puzzle }
+import ../helpers {
+  NoSight, QuietSpeaker, choose_setting, heard, last_score, last_spoken, open_small_puzzle,
+  press_keys, said, start_first_puzzle,
+}
 import ../play/sight { Sight }
 import ../sound/speaker { Speaker }
 

@@ -1,6 +1,9 @@
 // Where the focus is after a move.
 import test_tabs { BrowserTab, css, open_tab, wait }
-import ../helpers { NoSight, QuietSpeaker, Step, click_the_edge_below_puffin, line_up_the_last_join, play_step, press_keys, saved_game, start_first_puzzle }
+import ../helpers {
+  NoSight, QuietSpeaker, Step, click_the_edge_below_puffin, line_up_the_last_join, play_step,
+  press_keys, saved_game, start_first_puzzle,
+}
 import ../play/sight { Sight }
 import ../sound/speaker { Speaker }
 
