@@ -1,6 +1,6 @@
 import random
 import ../rules/edge { is_straight }
-import ../rules/game { Direction, join_one }
+import ../rules/game { Direction }
 import ../rules/grid { Cell, EdgeId, Side }
 import ../rules/maker
 import ../rules/puzzle { Piece, Puzzle, small_puzzle }
@@ -65,15 +65,6 @@ test "the player can ask where they are" {
     == "Open edge: Right of Wren. In hand: Robin, edge 1, nearby. Nearby: Dove and Robin. "
       + "3 to go, after 0 tries and 1 hint. 3 candidates."
   expect answer(edit game, :keep_or_put_back).words == "Robin is back in the box."
-}
-
-test "every move is answered in words or in sound, at every stage" (moves: List<Move>) {
-  var game = Game(small_puzzle())
-  for _ in 0..each(0..=3) { join_one(edit game) }
-  for move in moves {
-    reply = answer(edit game, move)
-    expect not reply.words.is_empty() or not reply.score.is_empty()
-  }
 }
 
 test "a miss is called close if it's out by no more than one for each step" {

@@ -39,17 +39,6 @@ test "no false partner is closer than its difficulty allows" (recipe: Recipe) {
   expect distances.all(distance => distance >= least_distance(recipe.difficulty))
 }
 
-test "every recipe that can be chosen makes a puzzle" {
-  set_time_limit(240s)
-  for grid in Grid.all {
-    for difficulty in Difficulty.all {
-      for number in 1..=last_number {
-        expect make(Recipe { grid, difficulty, number }).pieces.size == grid.size()
-      }
-    }
-  }
-}
-
 test "a virtuoso puzzle has false partners that a gentle one would reject" {
   puzzle = make(Recipe { grid: :nine, difficulty: :virtuoso, number: each(1..=20) })
   expect false_partner_distances(puzzle).any(distance => distance <= 4)
@@ -111,3 +100,6 @@ test checksum_of_links {
   "sixteen-keen"     => 0x6ce674ad
   "sixteen-virtuoso" => 0xd9d8e2e8
 }
+
+// Those rows make every puzzle that can be chosen, so a new size, difficulty or number needs more.
+expect Grid.all.size == 5 and Difficulty.all.size == 3 and last_number == 999
