@@ -25,7 +25,7 @@ pub fn touch(game: Game, asked: Lane, step: Int, pace: Pace) -> Reply {
   }
 
   pair = game.pair() else return Reply { words: words.whereabouts(game) }
-  lane = if asked == :together and not game.has_missed() { Lane.held } else { asked }
+  lane = if asked == :together and not game.pair_has_missed() { Lane.held } else { asked }
   steps = steps_of(game, pair, lane, pace)
   beat = steps.get(step) else return Reply { words: words.no_such_step(steps.size) }
   told = if lane == :together {

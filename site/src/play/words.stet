@@ -39,7 +39,7 @@ fn in_hand(game: Game) -> Text {
   piece = game.held() else return "Nothing"
   var words = loose_piece(game, piece)
   if piece.is_nearby { words.add(", nearby") }
-  if game.has_missed() { words.add(", tried") }
+  if game.pair_has_missed() { words.add(", tried") }
   if game.is_ruled_out() { words.add(", ruled out") }
   words
 }

@@ -202,8 +202,9 @@ pub fn Game.pair_with(self, rank: Rank) -> Pair {
   Pair { open: @open, held: EdgeId { cell, side } }
 }
 
-// Whether the edges that face each other have been tried before.
-pub fn Game.has_missed(self) -> Bool { @misses.any(miss => miss == @pair()) }
+// Whether these very two edges have been tried before, which is what the page calls "tried". The
+// search goes by `placement_has_missed`, which is a wider rule.
+pub fn Game.pair_has_missed(self) -> Bool { @misses.any(miss => miss == @pair()) }
 
 // How the piece in hand would lie in the empty place.
 fn Game.placement(self) -> Placement? { placement_of(@grid(), try @pair()) }
@@ -348,6 +349,8 @@ pub fn Game.choose_next_open_edge(edit self, direction: Direction) {
   @choose_open_edge(edges[step_round(index, direction, edges.size)])
 }
 
+// Marks the way that the piece in hand would lie, even if that isn't a candidate, or is marked
+// already. X goes through `search.rule_out`, which marks only a candidate.
 pub fn Game.mark(edit self) {
   claim identical(self, Game { ..old self, marks: @marks })
 

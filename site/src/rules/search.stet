@@ -10,16 +10,17 @@ spec fn lying(game: Game, rank: Rank) -> Placement {
   placement_of(game.grid(), game.pair_with(rank))
 }
 
-spec fn has_missed(game: Game, rank: Rank) -> Bool {
+// Whether the piece has missed while lying this way in this place, at any of its open edges.
+spec fn placement_has_missed(game: Game, rank: Rank) -> Bool {
   any miss in game.misses { placement_of(game.grid(), miss) == lying(game, rank) }
 }
 
 spec fn is_marked(game: Game, rank: Rank) -> Bool { game.marks.has(lying(game, rank)) }
 
-// This is the rule for a candidate, in the words of the ticket.
+// This is the rule for a candidate, as README.md gives it.
 spec fn meets_the_rule(game: Game, rank: Rank) -> Bool {
   placement = lying(game, rank)
-  not has_missed(game, rank) and not is_marked(game, rank) and every side: Side {
+  not placement_has_missed(game, rank) and not is_marked(game, rank) and every side: Side {
     is_straight(game.puzzle.edge(placement.edge_along(side)))
       == (game.grid().partner(EdgeId { cell: placement.place, side }) is none)
   }
@@ -120,7 +121,7 @@ pub proof fn the_fit_is_a_candidate(game: Game, rank: Rank) {
   // The piece is in its own place, the right way up, and a try at any side of that would have
   // joined.
   prove lying(game, rank) == Placement { place: cell, piece: cell, top: :top }
-  prove not has_missed(game, rank)
+  prove not placement_has_missed(game, rank)
   prove every side: Side {
     is_straight(game.puzzle.edge(EdgeId { cell, side }))
       == (game.grid().partner(EdgeId { cell, side }) is none)
@@ -167,7 +168,7 @@ pub proof fn candidates_tell_no_more(first: Game, second: Game) {
   require every rank in 0..4 * first.loose.size {
     is_straight(first.puzzle.edge(first.pair_with(rank).held))
         == is_straight(second.puzzle.edge(second.pair_with(rank).held))
-      and has_missed(first, rank) == has_missed(second, rank)
+      and placement_has_missed(first, rank) == placement_has_missed(second, rank)
       and is_marked(first, rank) == is_marked(second, rank)
   }
 

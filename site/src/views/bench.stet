@@ -16,7 +16,7 @@ pub view Bench(game: Game, pair: Pair, piece: Loose) {
   live is_pressed = session.pressed == pair
   live steps_heard = match player.sounding {
     some(:step(:together, step)) if @is_pressed => step + 1
-    else => if game.has_missed() { @steps } else { 0 }
+    else => if game.pair_has_missed() { @steps } else { 0 }
   }
 
   // play/landmarks.stet finds the two halves by the classes `upper` and `lower`.
@@ -90,7 +90,7 @@ view Hand(game: Game, piece: Loose) {
     </div>
     <p class="name">
       <small>
-        if game.has_missed() { "In your hand · tried" } else { "In your hand" }
+        if game.pair_has_missed() { "In your hand · tried" } else { "In your hand" }
         if game.is_ruled_out() { " · ruled out" }
       </small>
       <strong>{words.loose_piece(game, piece)}</strong>
