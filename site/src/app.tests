@@ -1,7 +1,7 @@
 import test_tabs { css, open_tab, wait }
 import ./helpers {
-  NoSight, QuietSpeaker, heard, join_until, last_score, line_up_robin, open_small_puzzle,
-  press_keys, progress, said, saved_game, start_puzzle, store_game,
+  NoSight, QuietSpeaker, answer_to, facing_edges, heard, join_until, last_score, line_up_robin,
+  open_small_puzzle, press_keys, progress, said, saved_game, start_puzzle, store_game, try_time,
 }
 import ./play/sight { Sight }
 import ./rules/game { Game }
@@ -9,6 +9,21 @@ import ./rules/maker { linked_puzzle }
 import ./sound/speaker { Speaker }
 
 with test_tabs, Speaker = QuietSpeaker {}, Sight = NoSight {}
+
+test "the first join goes as README.md shows" {
+  tab = open_tab("/?puzzle=four-gentle-1")
+  expect tab.is_visible("This link is for Gentle no. 1, 4 pieces.")
+  tab.click("Start listening")
+  expect facing_edges(tab) == ["Right of Puffin", "Cardinal, edge 1"]
+  press_keys(tab, "f a")
+  wanted = heard()
+  expect answer_to(tab, "s") == "1 of 3. Cardinal, edge 4." and heard() != wanted
+  expect answer_to(tab, "s") == "2 of 3. Magpie, edge 4." and heard() == wanted
+  tab.press("t")
+  expect not last_score().any(beat => beat.is_rough())
+  wait(try_time)
+  expect said(tab).starts_with("Joined! Magpie lands in row 1, column 2.")
+}
 
 test "F plays the open edge, and the arrows pick up, turn and play the pieces" {
   tab = open_small_puzzle()

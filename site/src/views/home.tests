@@ -132,7 +132,8 @@ fn first_outline(tab: BrowserTab) -> Text {
 }
 
 // The next test compares the page's picture with outlines that it works out itself, and would pass
-// if the two were just written differently. Here the page draws both, and opens at the puzzle's link.
+// if the two were just written differently. Here the page draws both, and opens at the puzzle's
+// link.
 test "the picture on the first screen doesn't give away Gentle no. 7" {
   tab = open_tab("/?puzzle=twelve-gentle-7")
   pictured = first_outline(tab)
