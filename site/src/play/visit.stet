@@ -54,6 +54,7 @@ pub fn open(popup: Popup) {
 }
 
 pub fn close_popup() {
+  // An example or a sample may be playing. No try can start behind a dialog.
   player.hush()
   @popup = none
 
